@@ -1,0 +1,28 @@
+// Networks whose layouts are known, for the other tests to share.
+import ./layout { Layout }
+import ./network { Network, Wire }
+
+// Each row is a wire's top, bottom, left and right, and the first is the battery.
+pub fn network_of(rows: [(Int, Int, Int, Int)]) -> Network {
+  wires = List.filled_by(rows.size, id => {
+    (top, bottom, left, right) = rows[id]
+    Wire { id, top, bottom, left, right }
+  })
+
+  Network { battery: wires[0], wires: wires[1..] }
+}
+
+pub fn grown(from: Network) -> Layout { layout.grow(from) else panic("the sample should grow") }
+
+// 33 by 32, with sides 18, 15, 7, 8, 14, 4, 10, 1 and 9.
+pub fn nine_squares() -> Layout { grown(network.founder) }
+
+// 3 by 2: a square of 2, with two of 1 to its right.
+pub fn three_squares() -> Layout {
+  grown(network_of([(0, 2, 2, 0), (0, 2, 0, 1), (0, 1, 1, 2), (1, 2, 1, 2)]))
+}
+
+// 2 by 2, with four corners that meet in the middle.
+pub fn four_patch() -> Layout {
+  grown(network_of([(0, 2, 3, 0), (0, 1, 0, 1), (0, 1, 1, 3), (1, 2, 0, 2), (1, 2, 2, 3)]))
+}
