@@ -32,7 +32,10 @@ test "a network with a loose wire, or with none, doesn't grow" {
   expect grow(network_of([(0, 1, 1, 0)])) is none
 }
 
-test "any tangle of wires either grows or is refused" (tangle: Network) {
-  tiling = grow(tangle)?.tiling else return
+// A saved network can be edited by hand, so nothing about it can be taken for granted.
+test "a tangle of wires is refused, unless it really fills a rectangle" (tangle: Network) {
+  var damaged = network.founder
+  damaged.wires.extend(tangle.wires)
+  tiling = grow(each(tangle, damaged))?.tiling else return
   expect tiling.squares.sum(it => it.side * it.side) == tiling.width * tiling.height
 }
