@@ -1,0 +1,35 @@
+// Every length is a whole number of a ruler's smallest marks, which are eighths of an inch or
+// millimeters. So no piece is ever rounded, and the cut pieces fit as exactly as the drawn ones.
+
+pub table Ruler | label: Str    | unit: Str | marks_per_unit: Int | microns_per_mark: Int {
+  inches        | "Inches"      | "in"      | 8                   | 3175
+  centimeters   | "Centimeters" | "cm"      | 10                  | 1000
+}
+
+// A length with its unit, such as "2½ in".
+pub fn Ruler.length(self, marks: Int) -> Text { "{@number(marks)} {@unit}" }
+
+pub fn Ruler.number(self, marks: Int) -> Text {
+  match self {
+    :inches => eighths(marks)
+    :centimeters => tenths(marks)
+  }
+}
+
+// A length of fabric, rounded up to what a shop will cut: an eighth of a yard or a tenth of a
+// meter.
+pub fn Ruler.to_buy(self, marks: Int) -> Text {
+  match self {
+    :inches => "{eighths(marks.ceil_div(36))} yd"
+    :centimeters => "{tenths(marks.ceil_div(100))} m"
+  }
+}
+
+fn eighths(count: Int) -> Text {
+  part = ["", "⅛", "¼", "⅜", "½", "⅝", "¾", "⅞"][count % 8]
+  if 0 < count < 8 { part } else { "{count / 8}{part}" }
+}
+
+fn tenths(count: Int) -> Text {
+  if count % 10 == 0 { "{count / 10}" } else { "{count / 10}.{count % 10}" }
+}
