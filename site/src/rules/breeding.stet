@@ -1,0 +1,117 @@
+// Mutates a layout's network many times, and offers the six best offspring that can be sewn.
+import random { Rng }
+import ./layout { Layout }
+import ./mutation { Mutation }
+import ./sizing { Sizing }
+import ./tiling { Tiling }
+
+const litter_size = 6
+const fewest_squares = 5
+const fewest_mutations = 80
+const most_mutations = 900
+
+pub table Growth | label: Str {
+  fewer          | "Fewer"
+  either         | "Any"
+  more           | "More"
+}
+
+// Offspring that meet the wishes come first. Others fill any places that are left.
+pub data Wishes { growth: Growth = :either, all_different: Bool = false }
+
+// `discarded` counts the different layouts that had a piece too small to sew.
+pub data Litter { offspring: List<Layout>, discarded: Int }
+
+pub fn breed(parent: Layout, sizing: Sizing, wishes: Wishes, seed: Int) -> Litter {
+  claim result.offspring.size <= 6
+  claim every child in result.offspring {
+    every square in child.tiling.squares {
+      square.side * sizing.scale(child.tiling) >= sizing.smallest
+    }
+  }
+
+  mutants = explore(parent, sizing, wishes, seed)
+
+  // All-different layouts are rare, so they win ties even when nobody asked for them.
+  ranked = mutants.sorted_by(
+    it => (faults(it.tiling, parent.tiling, sizing, wishes), not it.tiling.is_all_different())
+  )
+  sewable = ranked.filter(it => sizing.can_sew(it.tiling))
+  Litter { offspring: sewable.first_items(litter_size), discarded: ranked.size - sewable.size }
+}
+
+// Takes random walks from the parent until six faultless layouts have turned up, or it has tried
+// long enough. The walks start short, so that close relatives are found first.
+fn explore(parent: Layout, sizing: Sizing, wishes: Wishes, seed: Int) -> List<Layout> {
+  var rng = random.new(seed), current = parent, walk_ends = 0
+  var found = List<Layout>(), seen = Set.of([sides(parent.tiling)]), sewable = 0, faultless = 0
+  for tried in 0..most_mutations {
+    if tried >= fewest_mutations and faultless >= litter_size { break }
+
+    // Fewer squares make larger pieces. So if little can be sewn, it heads that way and keeps
+    // going.
+    is_running_out = tried > most_mutations / 2 and sewable < litter_size
+    if not is_running_out and tried >= walk_ends {
+      current = parent
+      walk_ends = tried + rng.between(2, 4 + tried / 60)
+    }
+
+    step = choose_mutation(if is_running_out { :fewer } else { wishes.growth }, edit rng)
+    mutant = layout.grow(mutation.mutate(current.network, step, edit rng)) else continue
+    tiling = mutant.tiling
+    if tiling.squares.size < fewest_squares { continue }
+    current = mutant
+
+    if seen.has(sides(tiling)) { continue }
+    seen.add(sides(tiling))
+    found.push(mutant)
+    if not sizing.can_sew(tiling) { continue }
+    sewable += 1
+    if faults(tiling, parent.tiling, sizing, wishes) == 0 { faultless += 1 }
+  }
+
+  found
+}
+
+fn choose_mutation(growth: Growth, edit rng: Rng) -> Mutation {
+  if rng.chance(0.2) { return :move_battery }
+  match (rng.chance(chance_of_adding(growth)), rng.chance(0.5)) {
+    (true, true) => :add_wire
+    (true, false) => :split_junction
+    (false, true) => :cut_wire
+    (false, false) => :merge_junctions
+  }
+}
+
+table chance_of_adding(growth: Growth) -> F64 {
+  :fewer  => 0.3
+  :either => 0.55
+  :more   => 0.7
+}
+
+// Layouts that only rearrange the same pieces count as one.
+fn sides(tiling: Tiling) -> List<Size> { tiling.squares.map(it => it.side).sorted() }
+
+// How far a child is from what the quilter would want. A missed wish outweighs all the rest.
+fn faults(child: Tiling, parent: Tiling, sizing: Sizing, wishes: Wishes) -> Int {
+  (short, long) = (min(child.width, child.height), max(child.width, child.height))
+  has_wrong_count = match wishes.growth {
+    :fewer => child.squares.size >= parent.squares.size
+    :either => false
+    :more => child.squares.size <= parent.squares.size
+  }
+
+  has_unwanted_twins = wishes.all_different and not child.is_all_different()
+  is_narrow = long * 2 > short * 3
+  is_undersized = long * sizing.scale(child) * 4 < sizing.longest * 3
+  has_tacked_on_square = child.squares.any(it => it.side == short)
+
+  weighed = [
+    (has_wrong_count, 16),
+    (has_unwanted_twins, 8),
+    (is_narrow, 2),
+    (has_tacked_on_square, 2),
+    (is_undersized, 1),
+  ]
+  weighed.sum(((applies, weight)) => if applies { weight } else { 0 })
+}
