@@ -43,7 +43,7 @@ pub fn breed(parent: Layout, sizing: Sizing, wishes: Wishes, seed: Int) -> Litte
 // Takes random walks from the parent until six faultless layouts have turned up, or it has tried
 // long enough. The walks start short, so that close relatives are found first.
 fn explore(parent: Layout, sizing: Sizing, wishes: Wishes, seed: Int) -> List<Layout> {
-  var rng = random.new(seed), current = parent, walk_ends = 0
+  var rng = random.new(seed), current = copy parent, walk_ends = 0
   var found = List<Layout>(), seen = Set.of([sides(parent.tiling)]), sewable = 0, faultless = 0
   for tried in 0..most_mutations {
     if tried >= fewest_mutations and faultless >= litter_size { break }
@@ -52,7 +52,7 @@ fn explore(parent: Layout, sizing: Sizing, wishes: Wishes, seed: Int) -> List<La
     // going.
     is_running_out = tried > most_mutations / 2 and sewable < litter_size
     if not is_running_out and tried >= walk_ends {
-      current = parent
+      current = copy parent
       walk_ends = tried + rng.between(2, 4 + tried / 60)
     }
 

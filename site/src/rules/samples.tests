@@ -1,5 +1,7 @@
 // Networks whose layouts are known, for the other tests to share.
+import random
 import ./layout { Layout }
+import ./mutation { Mutation }
 import ./network { Network, Wire }
 
 // Each row is a wire's top, bottom, left and right, and the first is the battery.
@@ -25,4 +27,18 @@ pub fn three_squares() -> Layout {
 // 2 by 2, with four corners that meet in the middle.
 pub fn four_patch() -> Layout {
   grown(network_of([(0, 2, 3, 0), (0, 1, 0, 1), (0, 1, 1, 3), (1, 2, 0, 2), (1, 2, 2, 3)]))
+}
+
+// A layout that's `steps` random mutations away from `start`.
+pub fn wandered(take start: Layout, seed: Int, steps: Int) -> Layout {
+  var rng = random.new(seed)
+  for _ in 0..steps {
+    step = Mutation.all[rng.below(Mutation.all.size)]
+    if layout.grow(mutation.mutate(start.network, step, edit rng)) is some(next)
+        and next.tiling.squares.size >= 5 {
+      start = next
+    }
+  }
+
+  start
 }

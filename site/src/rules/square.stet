@@ -22,6 +22,13 @@ pub fn Square.touches(self, other: Square) -> Bool {
   (is_beside and @shares_rows(other)) or (is_stacked and @shares_columns(other))
 }
 
+// The squares' positions in the list, from the largest down. Equal ones go in reading order.
+pub fn largest_first(squares: [Square]) -> List<Int> {
+  List
+    .filled_by(squares.size, at => at)
+    .sorted_by(at => (-squares[at].side, squares[at].top, squares[at].left))
+}
+
 fn Square.shares_columns(self, other: Square) -> Bool {
   @left < other.right() and other.left < @right()
 }
