@@ -1,0 +1,51 @@
+// The fabrics' prints, as SVG patterns that any drawing on the page can be filled with.
+import colors { Color }
+import palette
+import ../rules/fabric { Print, Stash }
+
+const white = colors.rgb(255, 252, 245)
+const black = colors.rgb(40, 28, 24)
+
+// Each print is one stroked path on a tile that's 40 units wide. A dot is a stroke with no length.
+table motif(print: Print) -> (Str, F64) {
+  :solid   => ("", 0.0)
+  :dots    => ("M10 10h0M30 30h0", 8.0)
+  :stripes => ("M5 0v40M12 0v40M25 0v40M32 0v40", 1.5)
+  :gingham => ("M10 0v40M30 0v40M0 10h40M0 30h40", 6.0)
+  :blossom => ("M10 5.5h0M14.3 8.6h0M12.6 13.6h0M7.4 13.6h0M5.7 8.6h0M30 30h0", 4.6)
+  :rings   => ("M0 20a20 20 0 0 0 40 0a20 20 0 0 0-40 0A20 20 0 0 0 20 0a20 20 0 0 0 20 20a20 20 0 0 0-20 20a20 20 0 0 0-20-20", 1.2)
+  :crosses => ("M10 5v10M5 10h10M30 25v10M25 30h10", 1.8)
+}
+
+// Whichever of black and white is easier to read on this color.
+pub fn ink_on(color: Color) -> Color {
+  if palette.contrast(color, white) >= palette.contrast(color, black) { white } else { black }
+}
+
+// The page draws this once.
+pub view Prints(stash: Stash) {
+  <svg class="definitions" aria-hidden="true">
+    <defs>
+      for slot, cloth in stash key slot {
+        (path, thickness) = motif(cloth.print)
+        ink = ink_on(cloth.color)
+        <pattern id="fabric-{slot}" width="40" height="40" patternUnits="userSpaceOnUse">
+          <rect x="-1" y="-1" width="42" height="42" fill="{cloth.color}"/>
+          <path
+            d={path}
+            fill="none"
+            stroke="{ink}"
+            stroke-width={thickness}
+            stroke-linecap="round"
+            stroke-opacity={if ink == white { 0.34 } else { 0.15 }}
+          />
+        </pattern>
+      }
+      <radialGradient id="puff" cx="0.44" cy="0.42" r="0.8">
+        <stop offset="0" stop-color="white" stop-opacity="0.1"/>
+        <stop offset="0.6" stop-color="gray" stop-opacity="0"/>
+        <stop offset="1" stop-color="black" stop-opacity="0.18"/>
+      </radialGradient>
+    </defs>
+  </svg>
+}
