@@ -57,7 +57,7 @@ fn explore(parent: Layout, sizing: Sizing, wishes: Wishes, seed: Int) -> List<La
     }
 
     step = choose_mutation(if is_running_out { :fewer } else { wishes.growth }, edit rng)
-    mutant = layout.grow(mutation.mutate(current.network, step, edit rng)) else continue
+    mutant = mutation.regrow(current, step, edit rng) else continue
     tiling = mutant.tiling
     if tiling.squares.size < fewest_squares { continue }
     current = mutant

@@ -1,15 +1,21 @@
 // Small random changes to a network, each of which keeps it flat.
 import random { Rng }
+import ./layout { Layout }
 import ./network { Network, Wire }
 
 pub type Mutation = add_wire | cut_wire | split_junction | merge_junctions | move_battery
 
-// The network has to be one that grows. The result may not, since a wire can lose its current.
-pub fn mutate(parent: Network, mutation: Mutation, edit rng: Rng) -> Network {
+pub fn regrow(parent: Layout, mutation: Mutation, edit rng: Rng) -> Layout? {
+  layout.grow(try mutate(parent.network, mutation, edit rng))
+}
+
+// The parent has to be a network that grows. The result may not be, since a wire can lose its
+// current. Returns none if the parent's faces turn out to be misnamed, as a damaged save's can be.
+fn mutate(parent: Network, mutation: Mutation, edit rng: Rng) -> Network? {
   match mutation {
     :add_wire => add_wire(parent, edit rng)
     :cut_wire => cut_wire(parent, edit rng)
-    :split_junction => dual(add_wire(dual(parent), edit rng))
+    :split_junction => dual(try add_wire(dual(parent), edit rng))
     :merge_junctions => dual(cut_wire(dual(parent), edit rng))
     :move_battery => move_battery(parent, edit rng)
   }
@@ -17,10 +23,10 @@ pub fn mutate(parent: Network, mutation: Mutation, edit rng: Rng) -> Network {
 
 // Runs a new wire across a face, so that it crosses no other. The wires on one side of it then
 // border a new face.
-fn add_wire(parent: Network, edit rng: Rng) -> Network {
+fn add_wire(parent: Network, edit rng: Rng) -> Network? {
   var wires = parent.with_battery()
   chosen = wires[rng.below(wires.size)]
-  border = clockwise_border(wires, if rng.chance(0.5) { chosen } else { chosen.reversed() })
+  border = try clockwise_border(wires, if rng.chance(0.5) { chosen } else { chosen.reversed() })
   enclosed = border[..rng.between(1, border.size - 1)]
 
   old_face = border[0].left
@@ -42,12 +48,13 @@ fn add_wire(parent: Network, edit rng: Rng) -> Network {
 }
 
 // The wires around the face to the left of `first`, each turned to start where the last one ends.
-fn clockwise_border(wires: [Wire], first: Wire) -> List<Wire> {
+fn clockwise_border(wires: [Wire], first: Wire) -> List<Wire>? {
   around = wires.flat_map(wire => [wire, wire.reversed()]).filter(wire => wire.left == first.left)
+  if around.size < 2 { return none }
+
   var border: List<Wire> = [first]
   for at in 1..around.size {
-    next = around.first_where(wire => wire.top == border[at - 1].bottom)
-    border.push(next else panic("a face's border is a loop"))
+    border.push(try around.first_where(wire => wire.top == border[at - 1].bottom))
   }
 
   border

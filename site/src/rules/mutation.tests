@@ -1,5 +1,4 @@
 import ./circuit
-import ./layout
 import ./samples
 
 table wires_gained(mutation: Mutation) -> Int {
@@ -18,7 +17,7 @@ fn every_wire_has_current(tried: Network) -> Bool {
 test "a mutant grows whenever all its wires carry current" (seed: u32, steps: List<Mutation>) {
   var rng = random.new(seed), current = network.founder
   for step in steps {
-    mutant = mutate(current, step, edit rng)
+    mutant = mutate(current, step, edit rng) else panic("a sound network always mutates")
     expect mutant.wires.size == current.wires.size + wires_gained(step)
     expect Set.of(mutant.with_battery().map(it => it.id)).size == mutant.wires.size + 1
 
@@ -33,7 +32,7 @@ test "the largest networks are solved without overflow" {
   var rng = random.new(each(0..10)), current = samples.nine_squares()
   while current.tiling.squares.size < layout.most_squares {
     step: Mutation = if rng.chance(0.5) { :add_wire } else { :split_junction }
-    tries = List.filled_by(12, _ => layout.grow(mutate(current.network, step, edit rng)))
+    tries = List.filled_by(12, _ => layout.grow(try mutate(current.network, step, edit rng)))
     finest = tries.filter_map(it => it).max_by(it => it.tiling.width + it.tiling.height)
     if finest is some(next) { current = next }
   }

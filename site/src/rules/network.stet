@@ -2,14 +2,15 @@
 //
 // It's flat, which means that it can be drawn with no wires crossing. The wires then divide the
 // plane into faces. Junctions become the quilt's horizontal seams, and faces its vertical ones.
+import json { Json }
 
 // `top` and `bottom` name the junctions that the wire joins, and `left` and `right` the faces on
 // either side of it. A wire keeps its id through mutations.
-pub data Wire { id: Int, top: Int, bottom: Int, left: Int, right: Int }
+pub data Wire is Json { id: Int, top: Int, bottom: Int, left: Int, right: Int }
 
 // The battery is drawn to the right of everything else. So the quilt's right edge is on its left,
 // and on its right is the outside, which wraps around to the quilt's left edge.
-pub data Network { battery: Wire, wires: List<Wire> }
+pub data Network is Json { battery: Wire, wires: List<Wire> }
 
 // The same wire, described from its other end.
 pub fn Wire.reversed(self) -> Wire {

@@ -34,8 +34,7 @@ pub fn wandered(take start: Layout, seed: Int, steps: Int) -> Layout {
   var rng = random.new(seed)
   for _ in 0..steps {
     step = Mutation.all[rng.below(Mutation.all.size)]
-    if layout.grow(mutation.mutate(start.network, step, edit rng)) is some(next)
-        and next.tiling.squares.size >= 5 {
+    if mutation.regrow(start, step, edit rng) is some(next) and next.tiling.squares.size >= 5 {
       start = next
     }
   }

@@ -1,0 +1,22 @@
+// A quilt as it's saved. That's just its network and its fabrics, so the squares are grown and
+// checked again whenever it's loaded.
+import json { Json }
+import ./fabric { Slot }
+import ./layout
+import ./network { Network }
+import ./quilt { Quilt }
+
+pub data Design is Json { network: Network, slots: List<Slot> }
+
+pub const first_quilt = Quilt(layout.grow(network.founder) else panic("the founder grows"))
+
+pub fn Design.new(quilt: Quilt) -> Design {
+  Design { network: quilt.layout.network, slots: quilt.slots }
+}
+
+// Returns none if what was saved has been damaged.
+pub fn Design.quilt(self) -> Quilt? {
+  ids = @network.with_battery().map(wire => wire.id)
+  if Set.of(ids).size < ids.size { return none }
+  Quilt.of(try layout.grow(@network), @slots)
+}
