@@ -16,7 +16,7 @@ h3 { font-size: 1.15rem; }
 .definitions { position: absolute; width: 0; height: 0; }
 
 @media screen {
-  body { background: var(--wall); }
+  html, body { background: var(--wall); }
   .page { max-width: 86rem; margin: 0 auto; padding: 1rem clamp(1rem, 3vw, 2.5rem) 4rem; }
 }
 
@@ -41,3 +41,8 @@ h3 { font-size: 1.15rem; }
 
   @media (width < 56rem) { grid-template-columns: minmax(0, 1fr); }
 }
+
+.panel { display: grid; grid-template-columns: minmax(0, 1fr); gap: 1.1rem; }
+.panel > header { display: flex; align-items: center; justify-content: space-between; gap: 1rem; }
+.panel > header button { flex: none; }
+.page :is(h1, h2, h3, p) { margin: 0; }

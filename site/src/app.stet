@@ -1,29 +1,45 @@
 // Breeds rectangles of squares from electrical networks, and prints them as quilt plans.
+import widgets/shortcuts { Command }
+import widgets/tooltips
 import ./rules/fabric { Collection }
-import ./rules/layout
-import ./rules/network
-import ./rules/quilt { Quilt }
-import ./rules/sizing
-import ./views/picture { Caption, Picture, SideLabels }
+import ./state/bench
+import ./views/nursery { Nursery }
+import ./views/picture { SideLabels }
 import ./views/prints { Prints }
+import ./views/stage { Stage }
 
-const first_quilt = Quilt(layout.grow(network.founder) else panic("the founder grows"))
 const stash = Collection.hearth.fabrics()
 
+type Shortcut = undo | redo
+
+const commands = [
+  Command { id: Shortcut.undo, label: "Undo", keys: "mod+z" },
+  Command { id: Shortcut.redo, label: "Redo", keys: "mod+shift+z" },
+]
+
 view Page() {
-  <div class="page">
+  var listener = shortcuts.Listener()
+
+  <div
+    class="page"
+    on.keydown={if @listener.press(event, commands) is some(shortcut) { run(shortcut) }}
+  >
     <Prints stash={stash}/>
     <header class="masthead">
       <h1>"Quilt of Unequal Squares"</h1>
       <p>"Breed a rectangle of squares from a hidden circuit, then sew it."</p>
     </header>
     <main class="workroom">
-      <section class="stage" aria-label="Your quilt">
-        <Picture quilt={first_quilt} role="img" aria-label="The quilt">
-          <SideLabels quilt={first_quilt} stash={stash}/>
-        </Picture>
-        <Caption tiling={first_quilt.layout.tiling} sizing={sizing.lap_quilt}/>
-      </section>
+      <Stage><SideLabels quilt={bench.current} stash={stash}/></Stage>
+      <div class="panel"><Nursery/></div>
     </main>
+    <tooltips.Tooltips/>
   </div>
+}
+
+fn run(shortcut: Shortcut) {
+  match shortcut {
+    :undo => bench.go_back()
+    :redo => bench.go_forward()
+  }
 }

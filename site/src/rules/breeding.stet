@@ -1,4 +1,5 @@
 // Mutates a layout's network many times, and offers the six best offspring that can be sewn.
+import json { Json }
 import random { Rng }
 import ./layout { Layout }
 import ./mutation { Mutation }
@@ -16,8 +17,10 @@ pub table Growth | label: Str {
   more           | "More"
 }
 
+pub Growth is Json
+
 // Offspring that meet the wishes come first. Others fill any places that are left.
-pub data Wishes { growth: Growth = :either, all_different: Bool = false }
+pub data Wishes is Json { growth: Growth = :either, all_different: Bool = false }
 
 // `discarded` counts the different layouts that had a piece too small to sew.
 pub data Litter { offspring: List<Layout>, discarded: Int }

@@ -1,4 +1,5 @@
 // How large a layout comes out in fabric, and whether it can be sewn at that size.
+import json { Json }
 import ./ruler { Ruler }
 import ./tiling { Tiling }
 
@@ -7,7 +8,7 @@ pub type Marks = Int where 1 <= it <= 2750
 
 // `longest` limits the finished quilt's sides, and `smallest` is the least finished piece that the
 // quilter is willing to sew.
-pub data Sizing { ruler: Ruler, longest: Marks, smallest: Marks, allowance: Marks }
+pub data Sizing is Json { ruler: Ruler, longest: Marks, smallest: Marks, allowance: Marks }
 
 // A lap quilt of 66 inches, with pieces of an inch or more and quarter-inch seams.
 pub const lap_quilt = Sizing { ruler: :inches, longest: 528, smallest: 8, allowance: 2 }

@@ -68,3 +68,9 @@ pub view Caption(tiling: Tiling, sizing: Sizing) {
     if tiling.is_all_different() { <span class="all-different">"All different"</span> }
   </span>
 }
+
+// What a screen reader says in place of the picture.
+pub fn description(tiling: Tiling) -> Text {
+  sides = tiling.squares.map(it => it.side).sorted().reversed().map(side => "{side}").join(", ")
+  "A rectangle of {tiling.width} by {tiling.height}, in squares of {sides}"
+}

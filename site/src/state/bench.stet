@@ -1,0 +1,50 @@
+// The quilt that's being worked on, its offspring, and the steps that led to it.
+import json { Json }
+import storage
+import extra/undo { History }
+import ../rules/breeding
+import ../rules/design { Design, first_quilt }
+import ../rules/quilt { Quilt }
+import ./preferences
+
+// The seed decides the offspring, so Undo and a reload both bring back the same six.
+data Bench is Json { design: Design, seed: Int }
+
+const first_bench = Bench { design: Design(first_quilt), seed: 1 }
+
+var history = History<Bench>.new(max_steps: 200)
+live saved = storage.slot("bench", first_bench, on.outside_change: @history.clear())
+
+pub live current = @saved.value.design.quilt() else first_quilt
+pub live can_go_back = @history.can_undo()
+pub live can_go_forward = @history.can_redo()
+
+// These two are separate values so that a change of fabric doesn't breed the litter again.
+pub live layout = @current.layout
+live seed = @saved.value.seed
+
+live litter = breeding.breed(@layout, preferences.sizes, preferences.wishes, @seed)
+pub live offspring = @litter.offspring.map(child => @current.dress(child))
+pub live discarded = @litter.discarded
+
+pub fn take_up(chosen: Quilt) { step_to(Bench { design: Design(chosen), seed: new_seed() }) }
+
+pub fn breed_again() { take_up(@current) }
+
+pub fn go_back() {
+  var bench = copy @saved.value
+  if @history.undo(edit bench) { @saved.set(bench) }
+}
+
+pub fn go_forward() {
+  var bench = copy @saved.value
+  if @history.redo(edit bench) { @saved.set(bench) }
+}
+
+fn step_to(next: Bench) {
+  if next == @saved.value { return }
+  @history.record(@saved.value)
+  @saved.set(next)
+}
+
+fn new_seed() -> Int { Random.below(1_000_000_000) }

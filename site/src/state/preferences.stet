@@ -1,0 +1,16 @@
+// The choices that apply to every quilt.
+import storage
+import ../rules/breeding { Growth, Wishes }
+import ../rules/sizing { lap_quilt }
+
+live saved_sizing = storage.slot("sizing", lap_quilt)
+live saved_wishes = storage.slot("wishes", Wishes {})
+
+pub live sizes = @saved_sizing.value
+pub live wishes = @saved_wishes.value
+
+pub fn wish_for_growth(growth: Growth) { @saved_wishes.change(it => it.growth = growth) }
+
+pub fn wish_for_all_different(is_wanted: Bool) {
+  @saved_wishes.change(it => it.all_different = is_wanted)
+}

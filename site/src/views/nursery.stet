@@ -1,0 +1,85 @@
+// The six offspring, and the wishes that steer them.
+import icons { Icon }
+import ../rules/breeding { Growth }
+import ../rules/quilt { Quilt }
+import ../state/bench
+import ../state/preferences
+import ./picture { Caption, Picture }
+import ./segmented { Segmented }
+
+pub view Nursery() {
+  <header>
+    <hgroup>
+      <h2>"Pick an offspring"</h2>
+      <p>"It becomes your quilt, and the parent of the next six."</p>
+    </hgroup>
+    <button class="primary" on.click={bench.breed_again()}>
+      <Icon name={icons.dices}/>"Six more"
+    </button>
+  </header>
+  if bench.offspring.is_empty() {
+    <p class="empty">
+      "None of the offspring could be sewn. Try a larger quilt, or allow smaller pieces."
+    </p>
+  } else {
+    <ul class="litter">
+      for at, child in bench.offspring key at { <Child quilt={child} number={at + 1}/> }
+    </ul>
+  }
+  <WishControls/>
+  <p class="discarded muted"><Icon name={icons.scissors}/>{discards(bench.discarded)}</p>
+}
+
+view Child(quilt: Quilt, number: Int) {
+  <li>
+    // By the second half of a double click, a grandchild that nobody has seen is under the pointer.
+    <button
+      class="plain choose"
+      aria-label="Choose offspring {number}"
+      aria-describedby="offspring-{number}"
+      on.click={if event.click_count <= 1 { bench.take_up(quilt) }}
+    >
+      <div
+        class="newborn"
+        key={picture.description(quilt.layout.tiling)}
+        style.animation-delay="{number * 45}ms"
+      >
+        <Picture quilt={quilt} aria-hidden="true"/>
+      </div>
+    </button>
+    <p id="offspring-{number}">
+      <Caption tiling={quilt.layout.tiling} sizing={preferences.sizes}/>
+    </p>
+  </li>
+}
+
+view WishControls() {
+  <div class="wishes">
+    <div class="row">
+      "Squares"
+      <Segmented
+        name="Squares"
+        choices={Growth.all}
+        chosen={preferences.wishes.growth}
+        on.choose={preferences.wish_for_growth(value)}
+      >
+        view label(growth) { {growth.label} }
+      </Segmented>
+    </div>
+    <label>
+      <input
+        type="checkbox"
+        role="switch"
+        checked={preferences.wishes.all_different}
+        on.change={preferences.wish_for_all_different(checked)}
+      />
+      "Hunt for all different"
+    </label>
+  </div>
+}
+
+fn discards(count: Int) -> Text {
+  least = preferences.sizes.ruler.length(preferences.sizes.smallest)
+  if count == 0 { return "No layout had to be discarded." }
+  "Discarded {count.with_noun("layout", "layouts")} with a piece under {least}, or too fine for the ruler."
+}

@@ -1,0 +1,95 @@
+import test_tabs { BrowserTab, css, open_tab }
+import ./reading { patches }
+
+with test_tabs
+
+fn child(number: Int) -> Text { ".litter li:nth-child({number})" }
+
+fn captions(tab: BrowserTab) -> List<Text> { tab.texts(css(".stage .caption, .litter .caption")) }
+
+test "each offspring is drawn as a filled rectangle, and its caption is true of the drawing" {
+  tab = open_tab("/")
+  expect 0 < tab.count(css(".litter .all-different")) < 6
+  for generation in 1..=3 {
+    for number in 1..=6 {
+      drawn = patches(tab, child(number))
+      expect reading.fill_a_rectangle(drawn)
+      expect tab.texts(css("{child(number)} .count")) == ["{drawn.size} squares"]
+      are_all_different = drawn.all(it => drawn.count(other => other.width == it.width) == 1)
+      expect tab.is_visible(css("{child(number)} .all-different")) == are_all_different
+    }
+
+    tab.click("Choose offspring {generation}")
+  }
+}
+
+test "the offspring that's picked becomes the quilt, even by a double click" {
+  tab = open_tab("/")
+  picked = patches(tab, child(4))
+  if each(true, false) {
+    tab.click("Choose offspring 4")
+  } else {
+    tab.double_click("Choose offspring 4")
+  }
+
+  expect patches(tab, ".stage") == picked
+  expect tab.count(css(".litter li")) == 6
+}
+
+test "Six more changes the offspring and keeps the quilt" {
+  tab = open_tab("/")
+  (parent, before) = (patches(tab, ".stage"), captions(tab))
+  tab.click("Six more")
+  expect patches(tab, ".stage") == parent and captions(tab) != before
+}
+
+test "Undo, Redo and a reload each bring back a quilt with the same six offspring" {
+  tab = open_tab("/")
+  first = captions(tab)
+  expect tab.is_disabled("Undo") and tab.is_disabled("Redo")
+  tab.click("Choose offspring 2")
+  second = captions(tab)
+  tab.click("Undo")
+  expect captions(tab) == first and first != second
+  tab.click("Redo")
+  expect captions(tab) == second
+  tab.press("ctrl+z")
+  expect captions(tab) == first
+  tab.press("ctrl+shift+z")
+  tab.reload()
+  expect captions(tab) == second
+}
+
+test "Undo can't erase what another tab has done" {
+  (tab, other) = (open_tab("/"), open_tab("/"))
+  tab.click("Choose offspring 1")
+  other.click("Choose offspring 2")
+  expect captions(tab) == captions(other) and tab.is_disabled("Undo")
+}
+
+test "the wishes steer the offspring" {
+  tab = open_tab("/")
+  tab.click("Fewer")
+  for number in 1..=6 { expect patches(tab, child(number)).size is 5..=8 }
+  tab.click("More")
+  for number in 1..=6 { expect patches(tab, child(number)).size > 9 }
+  tab.click("Hunt for all different")
+  expect tab.count(css(".litter .all-different")) == 6
+}
+
+test "a saved quilt that doesn't grow gives way to the first one" {
+  tab = open_tab("/")
+  tab.click("Choose offspring 6")
+  saved = tab.stored(:local, "bench") else panic("the bench is saved")
+  tab.store(:local, "bench", saved.replace(`"left":`, `"left":9`))
+  tab.reload()
+  expect tab.texts(css(".stage .size")) == ["66 × 64 in"] and tab.count(css(".litter li")) == 6
+}
+
+test "breeding goes on when the browser can't save" {
+  tab = open_tab("/")
+  tab.set_storage_full(true)
+  picked = patches(tab, child(3))
+  tab.click("Choose offspring 3")
+  expect patches(tab, ".stage") == picked
+}

@@ -1,0 +1,46 @@
+// Reads drawings back from the page, for the page tests to share.
+import test_tabs { BrowserTab, css }
+
+pub data Drawn { left: F64, top: F64, width: F64, height: F64, fill: Text }
+
+pub fn number_at(tab: BrowserTab, selector: Str, attribute: Str) -> F64 {
+  (tab.attribute(css(selector), attribute) else "").to_float() else panic("it isn't a number")
+}
+
+pub fn rect_at(tab: BrowserTab, selector: Str) -> Drawn {
+  Drawn {
+    left: number_at(tab, selector, "x"),
+    top: number_at(tab, selector, "y"),
+    width: number_at(tab, selector, "width"),
+    height: number_at(tab, selector, "height"),
+    fill: tab.attribute(css(selector), "fill") else "",
+  }
+}
+
+// The patches of the quilt that's pictured inside this element.
+pub fn patches(tab: BrowserTab, within: Str) -> List<Drawn> {
+  count = tab.count(css("{within} .cloth"))
+  List.filled_by(count, at => rect_at(tab, "{within} g:nth-of-type({at + 1}) > .cloth"))
+}
+
+pub fn is_near(a: F64, b: F64) -> Bool { (a - b).abs() < 0.001 }
+
+pub fn Drawn.shared_area(self, other: Drawn) -> F64 {
+  across = min(@left + @width, other.left + other.width) - max(@left, other.left)
+  down = min(@top + @height, other.top + other.height) - max(@top, other.top)
+  max(across, 0.0) * max(down, 0.0)
+}
+
+// Whether these are squares that don't overlap, and have the area of the rectangle around them.
+pub fn fill_a_rectangle(drawn: [Drawn]) -> Bool {
+  width = span(drawn.flat_map(it => [it.left, it.left + it.width]))
+  height = span(drawn.flat_map(it => [it.top, it.top + it.height]))
+  drawn.all(it => it.width == it.height)
+    and drawn.all(it => is_near(drawn.sum(other => it.shared_area(other)), it.width * it.height))
+    and is_near(drawn.sum(it => it.width * it.height), width * height)
+}
+
+fn span(edges: [F64]) -> F64 {
+  ordered = edges.sorted()
+  ordered[ordered.size - 1] - ordered[0]
+}
