@@ -6,6 +6,7 @@ import ./state/bench
 import ./views/nursery { Nursery }
 import ./views/picture { SideLabels }
 import ./views/prints { Prints }
+import ./views/sizes { TooFineWarning }
 import ./views/stage { Stage }
 
 const stash = Collection.hearth.fabrics()
@@ -31,7 +32,7 @@ view Page() {
     </header>
     <main class="workroom">
       <Stage><SideLabels quilt={bench.current} stash={stash}/></Stage>
-      <div class="panel"><Nursery/></div>
+      <div class="panel"><TooFineWarning/><Nursery/></div>
     </main>
     <tooltips.Tooltips/>
   </div>

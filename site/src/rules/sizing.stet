@@ -3,7 +3,7 @@ import json { Json }
 import ./ruler { Ruler }
 import ./tiling { Tiling }
 
-// The most that any of the page's sliders allows is 275 cm.
+// The longest length that the page offers is 275 cm.
 pub type Marks = Int where 1 <= it <= 2750
 
 // `longest` limits the finished quilt's sides, and `smallest` is the least finished piece that the

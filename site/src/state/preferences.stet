@@ -1,7 +1,9 @@
 // The choices that apply to every quilt.
 import storage
 import ../rules/breeding { Growth, Wishes }
-import ../rules/sizing { lap_quilt }
+import ../rules/measure { Measure }
+import ../rules/ruler { Ruler }
+import ../rules/sizing { Marks, lap_quilt }
 
 live saved_sizing = storage.slot("sizing", lap_quilt)
 live saved_wishes = storage.slot("wishes", Wishes {})
@@ -14,3 +16,9 @@ pub fn wish_for_growth(growth: Growth) { @saved_wishes.change(it => it.growth = 
 pub fn wish_for_all_different(is_wanted: Bool) {
   @saved_wishes.change(it => it.all_different = is_wanted)
 }
+
+pub fn set_length(length: Measure, marks: Marks) {
+  @saved_sizing.change(it => length.set(edit it, marks))
+}
+
+pub fn use_ruler(units: Ruler) { @saved_sizing.set(measure.converted(@sizes, units)) }

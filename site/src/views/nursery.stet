@@ -6,6 +6,7 @@ import ../state/bench
 import ../state/preferences
 import ./picture { Caption, Picture }
 import ./segmented { Segmented }
+import ./sizes { SizeControls }
 
 pub view Nursery() {
   <header>
@@ -27,6 +28,7 @@ pub view Nursery() {
     </ul>
   }
   <WishControls/>
+  <SizeControls/>
   <p class="discarded muted"><Icon name={icons.scissors}/>{discards(bench.discarded)}</p>
 }
 

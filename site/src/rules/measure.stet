@@ -1,0 +1,57 @@
+// The three lengths that a quilter chooses, and the choices that each ruler offers for them.
+import ./ruler { Ruler }
+import ./sizing { Marks, Sizing }
+
+pub table Measure | label: Str {
+  longest         | "Longest side, at most"
+  smallest        | "Smallest piece you'll sew"
+  allowance       | "Seam allowance"
+}
+
+// The least choice, the greatest, and the step between them, all in marks.
+table limits(measure: Measure, ruler: Ruler) -> (Marks, Marks, Marks) {
+  :longest   | :inches      => (128, 864, 16)
+  :longest   | :centimeters => (400, 2750, 50)
+  :smallest  | :inches      => (4, 48, 2)
+  :smallest  | :centimeters => (10, 150, 5)
+  :allowance | :inches      => (1, 5, 1)
+  :allowance | :centimeters => (3, 15, 1)
+}
+
+pub fn Measure.choices(self, ruler: Ruler) -> List<Marks> {
+  (least, greatest, step) = limits(self, ruler)
+  List.filled_by((greatest - least) / step + 1, at => least + at * step)
+}
+
+pub fn Measure.in_sizing(self, sizing: Sizing) -> Marks {
+  match self {
+    :longest => sizing.longest
+    :smallest => sizing.smallest
+    :allowance => sizing.allowance
+  }
+}
+
+pub fn Measure.set(self, edit sizing: Sizing, marks: Marks) {
+  match self {
+    :longest => sizing.longest = marks
+    :smallest => sizing.smallest = marks
+    :allowance => sizing.allowance = marks
+  }
+}
+
+// Moves each length to the nearest choice on another ruler.
+pub fn converted(sizing: Sizing, ruler: Ruler) -> Sizing {
+  Sizing {
+    ruler,
+    longest: nearest(:longest, sizing, ruler),
+    smallest: nearest(:smallest, sizing, ruler),
+    allowance: nearest(:allowance, sizing, ruler),
+  }
+}
+
+fn nearest(measure: Measure, sizing: Sizing, ruler: Ruler) -> Marks {
+  microns = measure.in_sizing(sizing) * sizing.ruler.microns_per_mark
+  choices = measure.choices(ruler)
+  closest = choices.min_by(marks => (marks * ruler.microns_per_mark - microns).abs())
+  closest else panic("every measure has choices")
+}

@@ -1,0 +1,23 @@
+.sizes {
+  display: grid;
+  grid-template-columns: repeat(4, auto);
+  align-items: end;
+  gap: 0.75rem;
+
+  @media (width < 36rem) or (56rem <= width < 72rem) { grid-template-columns: 1fr 1fr; }
+}
+
+select { width: 100%; min-width: 0; }
+
+.too-fine {
+  display: flex;
+  flex-wrap: wrap;
+  align-items: center;
+  gap: 0.5rem 1rem;
+  padding: 0.75rem 1rem;
+  border: 2px dashed var(--primary-text);
+  border-radius: var(--radius);
+  background: var(--card);
+}
+
+.too-fine p { flex: 1 1 18rem; }

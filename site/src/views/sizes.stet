@@ -1,0 +1,53 @@
+// The controls for a quilt's size, and the warning when it's too small to sew.
+import ../rules/measure { Measure }
+import ../rules/ruler { Ruler }
+import ../state/bench
+import ../state/preferences
+
+pub view SizeControls() {
+  live units = preferences.sizes.ruler
+
+  <div class="sizes" role="group" aria-label="Size">
+    for length in Measure.all {
+      <label>
+        {length.label}
+        <select
+          value={length.in_sizing(preferences.sizes)}
+          on.change={preferences.set_length(length, value)}
+        >
+          for marks in length.choices(@units) {
+            <option value={marks}>{@units.length(marks)}</option>
+          }
+        </select>
+      </label>
+    }
+    <label>
+      "Units"
+      <select value={@units} on.change={preferences.use_ruler(value)}>
+        for choice in Ruler.all { <option value={choice.name}>{choice.label}</option> }
+      </select>
+    </label>
+  </div>
+}
+
+// Offspring can always be sewn, but the sizes may have changed since this one was picked.
+pub view TooFineWarning() {
+  live sizes = preferences.sizes
+  live needed = @sizes.length_needed(bench.layout.tiling)
+  live enough = Measure.longest.choices(@sizes.ruler).filter(marks => marks >= @needed).min()
+
+  if not @sizes.can_sew(bench.layout.tiling) {
+    <div class="too-fine" role="alert">
+      <p>
+        "At this size, a piece of your quilt would be under {@sizes.ruler.length(@sizes.smallest)}, or too fine for the ruler."
+      </p>
+      if @enough is some(length) {
+        <button on.click={preferences.set_length(:longest, length)}>
+          "Allow {@sizes.ruler.length(length)}"
+        </button>
+      } else {
+        <p>"No size here is large enough. Allow smaller pieces, or pick another layout."</p>
+      }
+    </div>
+  }
+}

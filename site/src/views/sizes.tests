@@ -1,0 +1,42 @@
+import test_tabs { css, open_tab }
+import ./reading
+
+with test_tabs
+
+test "no offspring is drawn with a piece under the smallest size" {
+  tab = open_tab("/")
+  tab.type("Smallest piece you'll sew", "5 in")
+  expect tab.count(css(".litter li")) == 6
+  expect tab.has_text(css(".discarded"), "with a piece under 5 in")
+
+  // The drawing's 1000 units stand for 66 inches at most.
+  for number in 1..=6 {
+    drawn = reading.patches(tab, ".litter li:nth-child({number})")
+    expect drawn.all(it => it.width * 0.066 >= 5.0)
+  }
+}
+
+test "a quilt that's made too small says so, and offers the size that would do" {
+  tab = open_tab("/")
+  tab.type("Longest side, at most", "32 in")
+  expect tab.texts(css(".stage .size")) == ["Too fine to sew"] and tab.is_visible(css(".too-fine"))
+  tab.click("Allow 34 in")
+  expect tab.texts(css(".stage .size")) == ["33 × 32 in"] and not tab.is_visible(css(".too-fine"))
+}
+
+test "when nothing can be sewn, the page says what to change" {
+  tab = open_tab("/")
+  tab.type("Smallest piece you'll sew", "6 in")
+  tab.type("Longest side, at most", "16 in")
+  expect tab.has_text(css(".too-fine"), "No size here is large enough.")
+  expect tab.has_text(css("main"), "None of the offspring could be sewn.")
+}
+
+test "centimeters are used everywhere, and are kept after a reload" {
+  tab = open_tab("/")
+  tab.type("Units", "Centimeters")
+  expect tab.value("Longest side, at most") == "1700" and tab.value("Seam allowance") == "6"
+  tab.reload()
+  expect tab.texts(css(".stage .size")) == ["168.3 × 163.2 cm"]
+  expect tab.texts(css(".litter .size")).count(it => it.ends_with(" cm")) == 6
+}
