@@ -5,6 +5,7 @@
 :root {
   --font-heading: "Iowan Old Style", "Palatino Linotype", Palatino, "Liberation Serif", serif;
   --radius: 8px;
+  --running-stitch: 2px dashed color-mix(in srgb, var(--primary) 45%, transparent);
   --wall: light-dark(#f6f0e4, #1d1917);
 }
 
@@ -27,7 +28,7 @@ h3 { font-size: 1.15rem; }
   gap: 0 1.25rem;
   margin-bottom: 1rem;
   padding-bottom: 0.6rem;
-  border-bottom: 2px dashed color-mix(in srgb, var(--primary) 45%, transparent);
+  border-bottom: var(--running-stitch);
 }
 
 .masthead h1 { font-size: clamp(1.6rem, 3vw, 2.1rem); }

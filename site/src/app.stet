@@ -1,11 +1,13 @@
 // Breeds rectangles of squares from electrical networks, and prints them as quilt plans.
 import widgets/shortcuts { Command }
+import widgets/toasts
 import widgets/tooltips
 import ./rules/fabric { Collection }
 import ./state/bench
 import ./views/nursery { Nursery }
 import ./views/picture { SideLabels }
 import ./views/prints { Prints }
+import ./views/shelf { Shelf }
 import ./views/sizes { TooFineWarning }
 import ./views/stage { Stage }
 
@@ -26,7 +28,7 @@ view Page() {
     on.keydown={if @listener.press(event, commands) is some(shortcut) { run(shortcut) }}
   >
     <Prints stash={stash}/>
-    <header class="masthead">
+    <header id="masthead" class="masthead">
       <h1>"Quilt of Unequal Squares"</h1>
       <p>"Breed a rectangle of squares from a hidden circuit, then sew it."</p>
     </header>
@@ -34,6 +36,8 @@ view Page() {
       <Stage><SideLabels quilt={bench.current} stash={stash}/></Stage>
       <div class="panel"><TooFineWarning/><Nursery/></div>
     </main>
+    <Shelf/>
+    <toasts.ToastList/>
     <tooltips.Tooltips/>
   </div>
 }

@@ -6,6 +6,7 @@ import ../state/bench
 import ../state/preferences
 import ./picture { Caption, Picture }
 import ./segmented { Segmented }
+import ./shelf { Heart }
 import ./sizes { SizeControls }
 
 pub view Nursery() {
@@ -49,6 +50,7 @@ view Child(quilt: Quilt, number: Int) {
         <Picture quilt={quilt} aria-hidden="true"/>
       </div>
     </button>
+    <Heart quilt={quilt} name="offspring {number}"/>
     <p id="offspring-{number}">
       <Caption tiling={quilt.layout.tiling} sizing={preferences.sizes}/>
     </p>

@@ -3,6 +3,7 @@ import icons { Icon }
 import ../state/bench
 import ../state/preferences
 import ./picture { Caption, Picture }
+import ./shelf { Heart }
 
 // The children are drawn over the quilt.
 pub view Stage(children: view()) {
@@ -36,6 +37,7 @@ pub view Stage(children: view()) {
         </button>
       </div>
       <p aria-live="polite"><Caption tiling={bench.layout.tiling} sizing={preferences.sizes}/></p>
+      <Heart quilt={bench.current} name="this quilt" is_on_corner={false}/>
     </footer>
   </section>
 }
