@@ -27,12 +27,14 @@ h3 { font-size: 1.15rem; }
   align-items: baseline;
   gap: 0 1.25rem;
   margin-bottom: 1rem;
-  padding-bottom: 0.6rem;
+  padding-bottom: 0.4rem;
   border-bottom: var(--running-stitch);
 }
 
 .masthead h1 { font-size: clamp(1.6rem, 3vw, 2.1rem); }
-.masthead p { color: var(--muted-foreground); }
+.masthead p { flex: 1 1 16rem; color: var(--muted-foreground); }
+.masthead [role="tablist"] { border: 0; box-shadow: none; }
+.masthead [role="tab"] { font-size: 1rem; font-weight: 600; }
 
 .workroom {
   display: grid;

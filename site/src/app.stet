@@ -1,9 +1,11 @@
 // Breeds rectangles of squares from electrical networks, and prints them as quilt plans.
 import widgets/shortcuts { Command }
+import widgets/tabs
 import widgets/toasts
 import widgets/tooltips
-import ./rules/fabric { Collection }
 import ./state/bench
+import ./state/stash
+import ./views/fabrics { FabricPanel, PaintTargets }
 import ./views/nursery { Nursery }
 import ./views/picture { SideLabels }
 import ./views/prints { Prints }
@@ -11,7 +13,10 @@ import ./views/shelf { Shelf }
 import ./views/sizes { TooFineWarning }
 import ./views/stage { Stage }
 
-const stash = Collection.hearth.fabrics()
+table Room | label: Str {
+  breed    | "Breed"
+  fabrics  | "Fabrics"
+}
 
 type Shortcut = undo | redo
 
@@ -20,6 +25,8 @@ const commands = [
   Command { id: Shortcut.redo, label: "Redo", keys: "mod+shift+z" },
 ]
 
+var room = Room.breed
+
 view Page() {
   var listener = shortcuts.Listener()
 
@@ -27,18 +34,44 @@ view Page() {
     class="page"
     on.keydown={if @listener.press(event, commands) is some(shortcut) { run(shortcut) }}
   >
-    <Prints stash={stash}/>
-    <header id="masthead" class="masthead">
-      <h1>"Quilt of Unequal Squares"</h1>
-      <p>"Breed a rectangle of squares from a hidden circuit, then sew it."</p>
-    </header>
-    <main class="workroom">
-      <Stage><SideLabels quilt={bench.current} stash={stash}/></Stage>
-      <div class="panel"><TooFineWarning/><Nursery/></div>
+    <Prints stash={stash.fabrics}/>
+    <Masthead/>
+    <main>
+      <tabs.Panel id="rooms" class="workroom"><Workroom/></tabs.Panel>
+      <Shelf/>
     </main>
-    <Shelf/>
     <toasts.ToastList/>
     <tooltips.Tooltips/>
+  </div>
+}
+
+view Masthead() {
+  <header id="masthead" class="masthead">
+    <h1>"Quilt of Unequal Squares"</h1>
+    <p>"Breed a rectangle of squares from a hidden circuit, then sew it."</p>
+    <tabs.Tabs
+      id="rooms"
+      aria-label="Steps"
+      items={Room.all}
+      selected={@room}
+      on.select={@room = value}
+    >
+      view label(choice) { {choice.label} }
+    </tabs.Tabs>
+  </header>
+}
+
+view Workroom() {
+  <Stage>
+    <SideLabels quilt={bench.current} stash={stash.fabrics}/>
+    if @room == :fabrics { <PaintTargets/> }
+  </Stage>
+  <div class="panel">
+    <TooFineWarning/>
+    match @room {
+      :breed => <Nursery/>
+      :fabrics => <FabricPanel/>
+    }
   </div>
 }
 

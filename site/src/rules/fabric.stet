@@ -1,5 +1,6 @@
 // The six fabrics that a quilt is made from.
 import colors { Color }
+import json { Json }
 
 pub const count = 6
 
@@ -16,7 +17,9 @@ pub table Print | label: Str {
   crosses       | "Crosses"
 }
 
-pub data Fabric { name: Text, color: Color, print: Print }
+pub Print is Json
+
+pub data Fabric is Json { name: Text, color: Color, print: Print }
 
 pub type Stash = [Fabric; count]
 

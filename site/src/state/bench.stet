@@ -4,6 +4,7 @@ import storage
 import extra/undo { History }
 import ../rules/breeding
 import ../rules/design { Design, first_quilt }
+import ../rules/fabric { Slot }
 import ../rules/quilt { Quilt }
 import ./preferences
 
@@ -30,6 +31,16 @@ pub live discarded = @litter.discarded
 pub fn take_up(chosen: Quilt) { step_to(Bench { design: Design(chosen), seed: new_seed() }) }
 
 pub fn breed_again() { take_up(@current) }
+
+pub fn paint(square: Int, slot: Slot) {
+  var painted = copy @current
+  painted.paint(square, slot)
+  step_to(Bench { design: Design(painted), seed: @seed })
+}
+
+pub fn shuffle_fabrics() {
+  step_to(Bench { design: Design(@current.shuffled(new_seed())), seed: @seed })
+}
 
 pub fn go_back() {
   var bench = copy @saved.value

@@ -1,7 +1,7 @@
 // The fabrics' prints, as SVG patterns that any drawing on the page can be filled with.
 import colors { Color }
 import palette
-import ../rules/fabric { Print, Stash }
+import ../rules/fabric { Print, Slot, Stash }
 
 const white = colors.rgb(255, 252, 245)
 const black = colors.rgb(40, 28, 24)
@@ -47,5 +47,11 @@ pub view Prints(stash: Stash) {
         <stop offset="1" stop-color="black" stop-opacity="0.18"/>
       </radialGradient>
     </defs>
+  </svg>
+}
+
+pub view Swatch(slot: Slot, ...svg) {
+  <svg aria-hidden="true" width="20" height="20" ...>
+    <rect width="100%" height="100%" rx="4" fill="url(#fabric-{slot})" stroke="#0004"/>
   </svg>
 }

@@ -1,0 +1,67 @@
+import test_tabs { BrowserTab, css, open_tab }
+import ./reading
+
+with test_tabs
+
+fn open_fabrics() -> BrowserTab {
+  tab = open_tab("/")
+  tab.click("Fabrics")
+  tab
+}
+
+// Each square's slot as a digit, for the sides 18, 15, 7, 8, 14, 4, 10, 1 and 9.
+fn slots(tab: BrowserTab) -> Text {
+  fills = reading.patches(tab, ".stage").map(it => it.fill).join("")
+  fills.replace("url(#fabric-", "").replace(")", "")
+}
+
+test "a square is painted on the quilt or by its button, and the paint is saved" {
+  tab = open_fabrics()
+  expect slots(tab) == "012521304"
+  tab.click("Paint with fabric 5")
+  tab.click(css(".target:nth-child(3)"))
+  tab.click("Square 9, of side 1, in Madder #1")
+  expect slots(tab) == "014521344"
+  tab.reload()
+  expect slots(tab) == "014521344"
+}
+
+test "painting a square twice takes one Undo" {
+  tab = open_fabrics()
+  for _ in 0..2 { tab.click(css(".target:nth-child(2)")) }
+  tab.click("Undo")
+  expect slots(tab) == "012521304" and tab.is_disabled("Undo")
+}
+
+test "a shuffle changes the fabrics, but not the offspring's layouts" {
+  tab = open_tab("/")
+  litter = tab.texts(css(".litter .caption"))
+  tab.click("Fabrics")
+  tab.click("Shuffle")
+  expect slots(tab) != "012521304"
+  tab.click("Breed")
+  expect tab.texts(css(".litter .caption")) == litter
+}
+
+test "a fabric's color and print are drawn, and its name is kept" {
+  tab = open_fabrics()
+  tab.type("Name of fabric 2", "Dad's shirt")
+  tab.type("Color of fabric 2", "#123456")
+  tab.type("Print of fabric 2", "Dots")
+  tab.reload()
+  tab.click("Fabrics")
+  expect tab.value("Name of fabric 2") == "Dad's shirt"
+  expect tab.attribute(css("#fabric-1 rect"), "fill") == "#123456ff"
+  expect tab.attribute(css("#fabric-1 path"), "d") == "M10 10h0M30 30h0"
+}
+
+test "fabrics of your own can be brought back after a collection replaces them" {
+  tab = open_fabrics()
+  tab.click("Amish")
+  expect tab.value("Name of fabric 1") == "Plum" and not tab.is_visible("Bring them back")
+  tab.type("Name of fabric 1", "Curtain")
+  tab.click("Indigo")
+  expect tab.value("Name of fabric 1") == "Deep vat"
+  tab.click("Bring them back")
+  expect tab.value("Name of fabric 1") == "Curtain"
+}
