@@ -36,6 +36,7 @@ pub view PaintTargets() {
     for at, square in bench.layout.tiling.squares key at {
       <PatchRect
         class="target"
+        role="presentation"
         patch={@frame.patch(square)}
         on.click={bench.paint(at, stash.brush)}
       />

@@ -1,0 +1,79 @@
+// Lays each fabric's pieces out on a bolt, to find how much of it to buy.
+import ./cutting { Piece }
+import ./fabric { Slot }
+import ./ruler { Ruler }
+import ./square { Square }
+
+// What's left of ordinary quilting cotton once its selvages are off, in marks: 40 in or 102 cm.
+pub table usual_width(ruler: Ruler) -> Size {
+  :inches      => 320
+  :centimeters => 1020
+}
+
+// A length of one fabric, and the place on it of each piece. `left` runs across the bolt, and `top`
+// along it.
+pub type Yardage {
+  pub readonly slot: Slot,
+  pub readonly width: Size,
+  pub readonly length: Size,
+  pub readonly cuts: List<Cut>,
+}
+  // There's enough fabric: every piece lies on it at its full size, clear of all the others.
+  claim every cut in @cuts {
+    cut.place.side == cut.piece.cut
+      and cut.place.right() <= @width
+      and cut.place.bottom() <= @length
+  }
+  claim every later in 0..@cuts.size {
+    every earlier in 0..later { not @cuts[earlier].place.overlaps(@cuts[later].place) }
+  }
+
+pub data Cut { piece: Piece, place: Square }
+
+// One for each fabric that's used.
+pub fn yardages(pieces: [Piece], ruler: Ruler) -> List<Yardage> {
+  List
+    .filled_by(fabric.count, slot => lay_out(pieces, slot, ruler))
+    .filter(it => not it.cuts.is_empty())
+}
+
+fn lay_out(pieces: [Piece], slot: Slot, ruler: Ruler) -> Yardage {
+  claim result.slot == slot
+  claim is_permutation(result.cuts.map(it => it.piece), pieces.filter(it => it.slot == slot))
+
+  largest_first = pieces.filter(it => it.slot == slot).sorted_by(it => -it.cut)
+  var yardage = Yardage { slot, width: usual_width(ruler), length: 0, cuts: [] }
+  for at, piece in largest_first {
+    invariant yardage.cuts.map(it => it.piece) == largest_first[..at]
+
+    yardage.add(piece)
+  }
+
+  yardage
+}
+
+// A piece that's too large for the bolt calls for a wider one.
+fn Yardage.add(edit self, piece: Piece) {
+  @width = max(@width, piece.cut)
+  place = @find_room(piece.cut)
+  @length = max(@length, place.bottom())
+  @cuts.push(Cut { piece, place })
+}
+
+// The free place that's nearest the start of the bolt, of those against another piece.
+fn Yardage.find_room(self, side: Size) -> Square {
+  claim result.side == side and every cut in @cuts { not cut.place.overlaps(result) }
+  claim result.left == 0 or result.right() <= @width
+
+  for (top, left) in @corners().sorted() {
+    place = Square { left, top, side }
+    if place.right() <= @width and not @cuts.any(cut => cut.place.overlaps(place)) { return place }
+  }
+
+  Square { left: 0, top: @length, side }
+}
+
+// The top right and bottom left corners of the pieces so far, each as its top and its left.
+fn Yardage.corners(self) -> List<(Int, Int)> {
+  @cuts.flat_map(cut => [(cut.place.top, cut.place.right()), (cut.place.bottom(), cut.place.left)])
+}

@@ -1,0 +1,19 @@
+fn piece(slot: Slot, cut: Size) -> Piece {
+  Piece { letter: "A", square: Square { left: 0, top: 0, side: 1 }, slot, finished: 1, cut }
+}
+
+fn measured(pieces: [Piece]) -> List<(Int, Int, Int)> {
+  yardages(pieces, :inches).map(it => (it.slot, it.width, it.length))
+}
+
+test "small pieces go in the space beside a large one" {
+  expect measured([piece(0, 100), piece(0, 220), piece(0, 100)]) == [(0, 320, 220)]
+}
+
+test "a piece that just misses fitting beside another goes after it" {
+  expect measured([piece(0, 220), piece(0, 101)]) == [(0, 320, 321)]
+}
+
+test "each fabric that's used has its own length, and a huge piece needs a wide bolt" {
+  expect measured([piece(5, 400), piece(2, 30)]) == [(2, 320, 30), (5, 400, 400)]
+}
