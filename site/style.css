@@ -49,3 +49,10 @@ h3 { font-size: 1.15rem; }
 .panel > header { display: flex; align-items: center; justify-content: space-between; gap: 1rem; }
 .panel > header button { flex: none; }
 .page :is(h1, h2, h3, p) { margin: 0; }
+
+@page { margin: 12mm; }
+
+@media print {
+  .masthead, .page :is(.stage, .panel, .shelf), .toasts { display: none !important; }
+  .workroom { display: block; }
+}

@@ -9,6 +9,7 @@ import ./views/fabrics { FabricPanel, PaintTargets }
 import ./views/nursery { Nursery }
 import ./views/picture { SideLabels }
 import ./views/prints { Prints }
+import ./views/sheet { PrintPanel, Sheet }
 import ./views/shelf { Shelf }
 import ./views/sizes { TooFineWarning }
 import ./views/stage { Stage }
@@ -16,6 +17,7 @@ import ./views/stage { Stage }
 table Room | label: Str {
   breed    | "Breed"
   fabrics  | "Fabrics"
+  pattern  | "Pattern"
 }
 
 type Shortcut = undo | redo
@@ -62,15 +64,19 @@ view Masthead() {
 }
 
 view Workroom() {
-  <Stage>
-    <SideLabels quilt={bench.current} stash={stash.fabrics}/>
-    if @room == :fabrics { <PaintTargets/> }
-  </Stage>
+  if @room != :pattern {
+    <Stage>
+      <SideLabels quilt={bench.current} stash={stash.fabrics}/>
+      if @room == :fabrics { <PaintTargets/> }
+    </Stage>
+  }
+  <Sheet is_on_screen={@room == :pattern}/>
   <div class="panel">
     <TooFineWarning/>
     match @room {
       :breed => <Nursery/>
       :fabrics => <FabricPanel/>
+      :pattern => <PrintPanel/>
     }
   </div>
 }

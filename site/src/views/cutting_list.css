@@ -1,0 +1,7 @@
+.piece, .named { display: inline-flex; align-items: center; gap: 0.5rem; vertical-align: middle; }
+.piece { font-weight: 700; }
+
+/* On paper, each piece has a box to tick once it's cut. */
+@media print {
+  .piece::before { content: ""; width: 0.8em; height: 0.8em; border: 1px solid; }
+}

@@ -1,0 +1,78 @@
+// The drawings on the printed plan. On paper, each is at just the scale that it states.
+import ../rules/cutting { Piece }
+import ../rules/sizing { Sizing }
+import ../rules/tiling { Tiling }
+import ./frame { Frame, Patch, PatchRect }
+
+// This fits between the margins of both A4 and Letter paper.
+const most_microns = 170_000
+
+pub view ScalePlan(tiling: Tiling, pieces: [Piece], sizing: Sizing) {
+  live frame = Frame(tiling)
+  live marks = max(tiling.width, tiling.height) * sizing.scale(tiling)
+  live microns = @marks * sizing.ruler.microns_per_mark
+  live reduction = @microns.ceil_div(most_microns)
+
+  // The frame is 1000 units wide, and the drawing has a margin of 20 on each side.
+  live printed_mm = F64(@microns) / F64(@reduction) / 1000.0 * 1.04
+  live allowance = F64(sizing.allowance) * 1000.0 / F64(@marks)
+
+  <figure class="scale-plan">
+    <svg
+      viewBox="-20 {@frame.top - 20.0} 1040 {@frame.height + 40.0}"
+      width="{@printed_mm.to_fixed(2)}mm"
+      role="img"
+      aria-label="The plan"
+    >
+      for piece in pieces key piece.letter {
+        <PatchRect
+          class="seam"
+          patch={@frame.patch(piece.square)}
+          fill="url(#fabric-{piece.slot})"
+        />
+      }
+      <g>
+        for piece in pieces key piece.letter {
+          <PatchRect class="cut-edge" patch={@frame.patch(piece.square).inset(-@allowance)}/>
+        }
+      </g>
+      for piece in pieces key piece.letter {
+        <PieceLabel piece={piece} patch={@frame.patch(piece.square)} sizing={sizing}/>
+      }
+    </svg>
+    <figcaption>
+      "Scale 1:{@reduction} when printed at 100%. Heavy lines are seams, and fine lines are cut edges."
+    </figcaption>
+  </figure>
+}
+
+view PieceLabel(piece: Piece, patch: Patch, sizing: Sizing) {
+  <g class="label" transform="translate({patch.center_x()} {patch.center_y()})">
+    if patch.side >= 100.0 {
+      <text y="-22" font-size="38" font-weight="700">{piece.letter}</text>
+      <text y="10" font-size="19">"cut {sizing.ruler.number(piece.cut)}"</text>
+      <text y="32" font-size="16">"#{piece.slot + 1}"</text>
+    } else {
+      <text font-size={(patch.side * 0.55).clamp(15.0, 34.0)} font-weight="700">
+        {piece.letter}
+      </text>
+    }
+  </g>
+}
+
+// The corner of a piece at its real size, drawn in millimeters.
+pub view CornerDetail(sizing: Sizing) {
+  live inset = F64(sizing.allowance * sizing.ruler.microns_per_mark) / 1000.0
+
+  <figure class="corner">
+    <svg viewBox="0 0 44 24" width="44mm" height="24mm" role="img" aria-label="A piece's corner">
+      <rect width="44" height="24" fill="#f3e6dc"/>
+      <path class="cut-edge" d="M44 0H0V24"/>
+      <path class="seam" d="M44 {@inset}H{@inset}V24" fill="none"/>
+      <text x={@inset + 2.0} y={@inset + 5.0} font-size="3.2">"sew on this line"</text>
+    </svg>
+    <figcaption>
+      "Every cut size includes a seam allowance of {sizing.ruler.length(sizing.allowance)} on all four sides. This corner prints at its real size, so measure it to check your printer."
+    </figcaption>
+  </figure>
+}

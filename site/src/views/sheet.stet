@@ -1,0 +1,51 @@
+// The pattern that's printed, and the panel beside it.
+import icons { Icon }
+import ../rules/cutting
+import ../state/bench
+import ../state/preferences
+import ../state/stash
+import ./cutting_list { CuttingList }
+import ./picture { Caption }
+import ./plan { CornerDetail, ScalePlan }
+import ./sizes { SizeControls }
+
+live pieces = cutting.pieces(bench.current, preferences.sizes)
+
+// This is drawn even while it's off the screen, so the browser's own Print always gets the pattern.
+pub view Sheet(is_on_screen: Bool) {
+  <article class="pattern light" class.paper-only={not is_on_screen}>
+    <header>
+      <h2>"Quilt of Unequal Squares"</h2>
+      <Caption tiling={bench.layout.tiling} sizing={preferences.sizes}/>
+    </header>
+    if @pieces is some(pieces) {
+      <ScalePlan tiling={bench.layout.tiling} pieces={pieces} sizing={preferences.sizes}/>
+      <CornerDetail sizing={preferences.sizes}/>
+      <section>
+        <h3>"Cutting list"</h3>
+        <CuttingList pieces={pieces} stash={stash.fabrics} units={preferences.sizes.ruler}/>
+      </section>
+    } else {
+      <p class="empty">"There's no plan, since this quilt can't be sewn at this size."</p>
+    }
+  </article>
+}
+
+pub view PrintPanel() {
+  <header>
+    <hgroup>
+      <h2>"Print the pattern"</h2>
+      <p>"Set the size, and the plan follows."</p>
+    </hgroup>
+    <button class="primary" disabled={@pieces is none} on.click={Window.print()}>
+      <Icon name={icons.printer}/>"Print"
+    </button>
+  </header>
+  <SizeControls/>
+  if @pieces is not none {
+    (tiling, sizes) = (bench.layout.tiling, preferences.sizes)
+    <p class="unit muted">
+      "This layout is {tiling.width} by {tiling.height} units, and each unit is {sizes.ruler.length(sizes.scale(tiling))}. That's the largest that fits with every cut on a mark of your ruler, so no piece is rounded."
+    </p>
+  }
+}

@@ -1,0 +1,66 @@
+import test_tabs { BrowserTab, css, open_tab }
+import ./reading { is_near, rect_at }
+
+with test_tabs
+
+fn open_pattern() -> BrowserTab {
+  tab = open_tab("/")
+  tab.click("Pattern")
+  tab
+}
+
+fn listed(tab: BrowserTab, column: Int) -> Text {
+  tab.texts(css(".cutting-list tbody td:nth-child({column})")).join(", ")
+}
+
+test "the cutting list has every piece, with its fabric and a quarter inch all around" {
+  tab = open_pattern()
+  expect listed(tab, 1) == "A, B, C, D, E, F, G, H, I"
+  expect listed(tab, 2)
+    == "Madder #1, Midnight #2, Ochre #3, Linen #4, Spruce #5, Blush #6, Ochre #3, Midnight #2, Madder #1"
+  expect listed(tab, 3) == "36½ in, 30½ in, 28½ in, 20½ in, 18½ in, 16½ in, 14½ in, 8½ in, 2½ in"
+  expect listed(tab, 4) == "36 in, 30 in, 28 in, 20 in, 18 in, 16 in, 14 in, 8 in, 2 in"
+  expect tab.has_text(css(".unit"), "33 by 32 units, and each unit is 2 in.")
+}
+
+test "the list follows the size, the allowance and the units" {
+  tab = open_pattern()
+  tab.type("Units", "Centimeters")
+  tab.type("Longest side, at most", "100 cm")
+  tab.type("Seam allowance", "0.7 cm")
+  expect listed(tab, 3)
+    == "55.4 cm, 46.4 cm, 43.4 cm, 31.4 cm, 28.4 cm, 25.4 cm, 22.4 cm, 13.4 cm, 4.4 cm"
+  expect tab.attribute(css(".corner .seam"), "d") == "M44 7H7V24"
+}
+
+test "the plan labels each piece, and draws its cut edge an allowance outside its seams" {
+  tab = open_pattern()
+  expect tab.texts(css(".scale-plan text"))[..9]
+    == ["A", "cut 36½", "#1", "B", "cut 30½", "#2", "G", "cut 14½", "#3"]
+  seams = List.filled_by(9, at => rect_at(tab, ".scale-plan .seam:nth-of-type({at + 1})"))
+  expect reading.fill_a_rectangle(seams) and seams[2].fill == "url(#fabric-2)"
+
+  inch = 1000.0 / 66.0
+  edge = rect_at(tab, ".scale-plan .cut-edge:nth-of-type(2)")
+  expect is_near(edge.left, 35.75 * inch) and is_near(edge.width, 30.5 * inch)
+}
+
+test "printing from any step gives only the pattern, at the scale that it states" {
+  tab = open_tab("/")
+  expect tab.is_visible("Six more") and not tab.is_visible(css(".pattern"))
+  tab.set_printing(true)
+  expect tab.is_visible(css(".pattern")) and not tab.is_visible("Six more")
+  expect tab.has_text(css(".scale-plan"), "Scale 1:10 ")
+
+  // G starts 36 inches from A's left edge, and an inch of paper is 96 pixels.
+  a = tab.bounding_box(css(".scale-plan .seam:nth-of-type(1)"))
+  g = tab.bounding_box(css(".scale-plan .seam:nth-of-type(3)"))
+  expect (g.x - a.x - 3.6 * 96.0).abs() < 0.1
+}
+
+test "a quilt that can't be sewn has no plan to print" {
+  tab = open_pattern()
+  expect not tab.is_disabled("Print") and tab.is_visible(css(".cutting-list"))
+  tab.type("Smallest piece you'll sew", "3 in")
+  expect tab.is_disabled("Print") and not tab.is_visible(css(".cutting-list"))
+}
