@@ -4,6 +4,7 @@ import ../rules/cutting
 import ../state/bench
 import ../state/preferences
 import ../state/stash
+import ./bolts { Bolts }
 import ./cutting_list { CuttingList }
 import ./picture { Caption }
 import ./plan { CornerDetail, ScalePlan }
@@ -24,6 +25,10 @@ pub view Sheet(is_on_screen: Bool) {
       <section>
         <h3>"Cutting list"</h3>
         <CuttingList pieces={pieces} stash={stash.fabrics} units={preferences.sizes.ruler}/>
+      </section>
+      <section>
+        <h3>"Fabric to buy"</h3>
+        <Bolts pieces={pieces} stash={stash.fabrics} sizing={preferences.sizes}/>
       </section>
     } else {
       <p class="empty">"There's no plan, since this quilt can't be sewn at this size."</p>

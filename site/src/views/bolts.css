@@ -1,0 +1,12 @@
+.bolts { columns: 8rem 3; column-gap: 1.5rem; margin: 0; padding: 0; list-style: none; }
+
+li { margin: 0; padding-bottom: 1rem; break-inside: avoid; }
+li p { display: flex; justify-content: space-between; gap: 0.5rem; overflow-wrap: anywhere; }
+b { flex: none; }
+
+svg { display: block; width: 100%; max-height: 180mm; margin-top: 0.25rem; overflow: visible; }
+text { fill: #221a17; font-weight: 700; text-anchor: middle; dominant-baseline: central; }
+
+.spare { fill: #f5f3f0; stroke: #c9c2ba; stroke-width: 2; }
+.cut-edge { fill-opacity: 0.45; stroke: #b8432f; stroke-width: 1.2; }
+.seam { fill: none; stroke: #221a17; stroke-width: 2.4; }

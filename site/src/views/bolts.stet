@@ -1,0 +1,60 @@
+// How much of each fabric to buy, with a diagram of where its pieces are cut from.
+import ../rules/cutting { Piece }
+import ../rules/fabric { Stash }
+import ../rules/sizing { Sizing }
+import ../rules/yardage { Yardage, usual_width, yardages }
+import ./frame { Frame, PatchRect }
+
+pub view Bolts(pieces: [Piece], stash: Stash, sizing: Sizing) {
+  live ruler = sizing.ruler
+
+  <p class="muted">
+    "For fabric that's {@ruler.length(usual_width(@ruler))} wide between the selvages. This covers the quilt top only, so add a little for shrinkage."
+  </p>
+  <ul class="bolts">
+    for needed in yardages(pieces, @ruler) key needed.slot {
+      <li>
+        <p>
+          <span>{fabric.title(stash, needed.slot)}</span> " " <b>{@ruler.to_buy(needed.length)}</b>
+        </p>
+        <Bolt needed={needed} sizing={sizing}/>
+        if needed.width > usual_width(@ruler) {
+          <small class="danger">
+            "Needs wide fabric, of at least {@ruler.length(needed.width)}."
+          </small>
+        }
+      </li>
+    }
+  </ul>
+}
+
+view Bolt(needed: Yardage, sizing: Sizing) {
+  live zoom = 600.0 / F64(needed.width)
+  live frame = Frame {
+    left: 0.0,
+    top: 0.0,
+    width: 600.0,
+    height: F64(needed.length) * @zoom,
+    zoom: @zoom,
+  }
+
+  live letters = needed.cuts.map(cut => cut.piece.letter).join(", ")
+
+  <svg viewBox="0 0 {@frame.width} {@frame.height}" role="img" aria-label="Where to cut {@letters}">
+    <rect class="spare" width={@frame.width} height={@frame.height}/>
+    for cut in needed.cuts key cut.piece.letter {
+      patch = @frame.patch(cut.place)
+      <g>
+        <PatchRect class="cut-edge" patch={patch} fill="url(#fabric-{needed.slot})"/>
+        <PatchRect class="seam" patch={patch.inset(F64(sizing.allowance) * @zoom)}/>
+        <text
+          x={patch.center_x()}
+          y={patch.center_y()}
+          font-size={(patch.side * 0.6).clamp(30.0, 52.0)}
+        >
+          {cut.piece.letter}
+        </text>
+      </g>
+    }
+  </svg>
+}
