@@ -8,6 +8,7 @@ import ./bolts { Bolts }
 import ./cutting_list { CuttingList }
 import ./picture { Caption }
 import ./plan { CornerDetail, ScalePlan }
+import ./sewing_order { SewingOrder }
 import ./sizes { SizeControls }
 
 live pieces = cutting.pieces(bench.current, preferences.sizes)
@@ -29,6 +30,10 @@ pub view Sheet(is_on_screen: Bool) {
       <section>
         <h3>"Fabric to buy"</h3>
         <Bolts pieces={pieces} stash={stash.fabrics} sizing={preferences.sizes}/>
+      </section>
+      <section>
+        <h3>"Sewing order"</h3>
+        <SewingOrder pieces={pieces}/>
       </section>
     } else {
       <p class="empty">"There's no plan, since this quilt can't be sewn at this size."</p>

@@ -64,3 +64,20 @@ test "a quilt that can't be sewn has no plan to print" {
   tab.type("Smallest piece you'll sew", "3 in")
   expect tab.is_disabled("Print") and not tab.is_visible(css(".cutting-list"))
 }
+
+test "the sewing order unwinds both of the first quilt's spirals" {
+  tab = open_pattern()
+  expect tab.texts(css(".steps li")) == [
+    "Sew G to I from the right, and stop halfway along I.",
+    "Sew G+I to F.",
+    "Sew I+F to E.",
+    "Sew D to I+E.",
+    "Sew B to G+F.",
+    "Sew H to D from the left, and stop halfway along H.",
+    "Sew C to H+D.",
+    "Sew A to C+H.",
+    "Sew A+H to B+G.",
+    "Finish sewing H+G to D+I.",
+  ]
+  expect tab.count(css(".steps .partial")) == 2
+}
