@@ -13,9 +13,11 @@ import ./views/sheet { PrintPanel, Sheet }
 import ./views/shelf { Shelf }
 import ./views/sizes { TooFineWarning }
 import ./views/stage { Stage }
+import ./views/wiring { CircuitPanel, Wiring }
 
 table Room | label: Str {
   breed    | "Breed"
+  circuit  | "Circuit"
   fabrics  | "Fabrics"
   pattern  | "Pattern"
 }
@@ -66,6 +68,7 @@ view Masthead() {
 view Workroom() {
   if @room != :pattern {
     <Stage>
+      if @room == :circuit { <Wiring/> }
       <SideLabels quilt={bench.current} stash={stash.fabrics}/>
       if @room == :fabrics { <PaintTargets/> }
     </Stage>
@@ -75,6 +78,7 @@ view Workroom() {
     <TooFineWarning/>
     match @room {
       :breed => <Nursery/>
+      :circuit => <CircuitPanel/>
       :fabrics => <FabricPanel/>
       :pattern => <PrintPanel/>
     }

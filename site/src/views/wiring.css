@@ -1,0 +1,25 @@
+.dusk { fill: #12141f; opacity: 0.72; }
+.bar { stroke-width: 10; stroke-linecap: round; }
+.wire { stroke: #a86f3c; }
+.current { stroke: #fff2c4; stroke-linecap: round; stroke-dasharray: 0 26; }
+
+@media (prefers-reduced-motion: no-preference) {
+  .wiring { animation: reveal 0.5s; }
+  .current { animation: flow 0.7s linear infinite; }
+}
+
+@keyframes reveal { from { opacity: 0; } }
+@keyframes flow { to { stroke-dashoffset: -26; } }
+
+.junctions { margin: 0; padding: 0; list-style: none; }
+
+li {
+  display: flex;
+  align-items: center;
+  gap: 0.9rem;
+  margin: 0;
+  padding: 0.55rem 0;
+  border-bottom: 1px solid var(--border);
+}
+
+.balance { flex: 1; font-family: var(--font-heading); font-size: 1.2rem; }
