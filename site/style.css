@@ -45,10 +45,15 @@ h3 { font-size: 1.15rem; }
   @media (width < 56rem) { grid-template-columns: minmax(0, 1fr); }
 }
 
-.panel { display: grid; grid-template-columns: minmax(0, 1fr); gap: 1.1rem; }
+.panel { container-type: inline-size; display: grid; grid-template-columns: minmax(0, 1fr); gap: 1.1rem; }
 .panel > header { display: flex; align-items: center; justify-content: space-between; gap: 1rem; }
 .panel > header button { flex: none; }
 .page :is(h1, h2, h3, p) { margin: 0; }
+
+@media screen and (width >= 56rem) {
+  .for-pattern { grid-template-columns: minmax(0, 48rem) minmax(19rem, 25rem); justify-content: center; }
+  .for-pattern .panel { position: sticky; top: 1rem; }
+}
 
 @page { margin: 12mm; }
 

@@ -41,7 +41,9 @@ view Page() {
     <Prints stash={stash.fabrics}/>
     <Masthead/>
     <main>
-      <tabs.Panel id="rooms" class="workroom"><Workroom/></tabs.Panel>
+      <tabs.Panel id="rooms" class="workroom" class.for-pattern={@room == :pattern}>
+        <Workroom/>
+      </tabs.Panel>
       <Shelf/>
     </main>
     <toasts.ToastList/>

@@ -1,8 +1,8 @@
 .bolts { columns: 8rem 3; column-gap: 1.5rem; margin: 0; padding: 0; list-style: none; }
 
 li { margin: 0; padding-bottom: 1rem; break-inside: avoid; }
-li p { display: flex; justify-content: space-between; gap: 0.5rem; overflow-wrap: anywhere; }
-b { flex: none; }
+li p { display: flex; align-items: baseline; justify-content: space-between; gap: 0.5rem; overflow-wrap: anywhere; }
+b { flex: none; font-size: 1.2em; }
 
 svg { display: block; width: 100%; max-height: 180mm; margin-top: 0.25rem; overflow: visible; }
 text { fill: #221a17; font-weight: 700; text-anchor: middle; dominant-baseline: central; }

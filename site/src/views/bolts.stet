@@ -9,7 +9,7 @@ pub view Bolts(pieces: [Piece], stash: Stash, sizing: Sizing) {
   live ruler = sizing.ruler
 
   <p class="muted">
-    "For fabric that's {@ruler.length(usual_width(@ruler))} wide between the selvages. This covers the quilt top only, so add a little for shrinkage."
+    "For fabric that's {@ruler.length(usual_width(@ruler))} wide between the selvages. Add a little for shrinkage. Backing and binding are extra."
   </p>
   <ul class="bolts">
     for needed in yardages(pieces, @ruler) key needed.slot {

@@ -50,7 +50,7 @@ view PieceLabel(piece: Piece, patch: Patch, sizing: Sizing) {
   <g class="label" transform="translate({patch.center_x()} {patch.center_y()})">
     if patch.side >= 100.0 {
       <text y="-22" font-size="38" font-weight="700">{piece.letter}</text>
-      <text y="10" font-size="19">"cut {sizing.ruler.number(piece.cut)}"</text>
+      <text y="10" font-size="22">"cut {sizing.ruler.number(piece.cut)}"</text>
       <text y="32" font-size="16">"#{piece.slot + 1}"</text>
     } else {
       <text font-size={(patch.side * 0.55).clamp(15.0, 34.0)} font-weight="700">

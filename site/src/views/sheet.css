@@ -26,4 +26,5 @@ h3 { padding-top: 0.75rem; border-top: var(--running-stitch); }
 /* On a phone, the controls come before the long sheet. */
 @media screen and (width < 56rem) {
   .pattern { order: 1; }
+  .preview { display: none; }
 }

@@ -6,7 +6,7 @@ import ../state/preferences
 import ../state/stash
 import ./bolts { Bolts }
 import ./cutting_list { CuttingList }
-import ./picture { Caption }
+import ./picture { Caption, Picture }
 import ./plan { CornerDetail, ScalePlan }
 import ./sewing_order { SewingOrder }
 import ./sizes { SizeControls }
@@ -58,4 +58,5 @@ pub view PrintPanel() {
       "This layout is {tiling.width} by {tiling.height} units, and each unit is {sizes.ruler.length(sizes.scale(tiling))}. That's the largest that fits with every cut on a mark of your ruler, so no piece is rounded."
     </p>
   }
+  <div class="preview"><Picture quilt={bench.current} aria-hidden="true"/></div>
 }

@@ -1,5 +1,5 @@
 .heart { border-radius: 50%; background: var(--card); color: var(--primary-text); }
-.on-corner { position: absolute; top: -0.4rem; right: -0.4rem; }
+.on-corner { position: absolute; top: -0.4rem; right: -0.4rem; box-shadow: 0 1px 4px #0004; scale: 0.88; }
 
 .shelf {
   display: grid;

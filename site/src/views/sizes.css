@@ -4,7 +4,7 @@
   align-items: end;
   gap: 0.75rem;
 
-  @media (width < 36rem) or (56rem <= width < 72rem) { grid-template-columns: 1fr 1fr; }
+  @container (width < 34rem) { grid-template-columns: 1fr 1fr; }
 }
 
 select { width: 100%; min-width: 0; }

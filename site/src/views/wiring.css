@@ -3,6 +3,9 @@
 .wire { stroke: #a86f3c; }
 .current { stroke: #fff2c4; stroke-linecap: round; stroke-dasharray: 0 26; }
 
+/* The squares' sides are drawn next, and have to be read against the wires. */
+.wiring + :global(.sides) :global(text) { fill: #fff2c4; stroke: #1b1a22; stroke-width: 0.45em; }
+
 @media (prefers-reduced-motion: no-preference) {
   .wiring { animation: reveal 0.5s; }
   .current { animation: flow 0.7s linear infinite; }
