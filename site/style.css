@@ -58,6 +58,9 @@ h3 { font-size: 1.15rem; }
 @page { margin: 12mm; }
 
 @media print {
-  .masthead, .page :is(.stage, .panel, .shelf), .toasts { display: none !important; }
-  .workroom { display: block; }
+  :root { color-scheme: light; }
+  .masthead, .stage, .panel, .shelf, .toasts, .floating-panel { display: none !important; }
+
+  /* If anything stuck out past the paper, the browser would shrink the plan to fit it in. */
+  .workroom { display: block; padding-inline: 3mm; overflow-x: clip; }
 }

@@ -48,7 +48,11 @@ test "the plan labels each piece, and draws its cut edge an allowance outside it
 test "printing from any step gives only the pattern, at the scale that it states" {
   tab = open_tab("/")
   expect tab.is_visible("Six more") and not tab.is_visible(css(".pattern"))
+
+  // This is the width between the margins of A4 paper.
+  tab.resize(703, 1000)
   tab.set_printing(true)
+  expect not tab.overflows_horizontally(css("html"))
   expect tab.is_visible(css(".pattern")) and not tab.is_visible("Six more")
   expect tab.has_text(css(".scale-plan"), "Scale 1:10 ")
 
