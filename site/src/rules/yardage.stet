@@ -32,6 +32,14 @@ pub data Cut { piece: Piece, place: Square }
 
 // One for each fabric that's used.
 pub fn yardages(pieces: [Piece], ruler: Ruler) -> List<Yardage> {
+  claim every piece in pieces {
+    any needed in result { needed.slot == piece.slot }
+  }
+
+  claim every needed in result {
+    is_permutation(needed.cuts.map(it => it.piece), pieces.filter(it => it.slot == needed.slot))
+  }
+
   List
     .filled_by(fabric.count, slot => lay_out(pieces, slot, ruler))
     .filter(it => not it.cuts.is_empty())
