@@ -24,12 +24,8 @@ pub fn junctions(layout: Layout) -> List<Junction> {
 fn junction(layout: Layout, name: Int) -> Junction {
   above = squares_where(layout, wire => wire.bottom == name)
   below = squares_where(layout, wire => wire.top == name)
-  (row, depth) = if below.is_empty() {
-    (above, above[0].bottom())
-  } else {
-    (below, Int(below[0].top))
-  }
-
+  row = if below.is_empty() { above[..] } else { below[..] }
+  depth: Int = if below.is_empty() { row[0].bottom() } else { row[0].top }
   Junction {
     depth,
     left: row[0].left,
