@@ -13,8 +13,11 @@ test "each fabric's length is enough for its pieces" {
     "Blush #6 ½ yd",
   ]
   expect tab.texts(css(".bolts li:nth-child(3) text")) == ["C", "G"]
+
+  // The diagram has 15 units to an inch.
   g = rect_at(tab, ".bolts li:nth-child(3) g:nth-of-type(2) .cut-edge")
   expect g.left == 0.0 and is_near(g.top, 28.5 * 15.0) and is_near(g.width, 14.5 * 15.0)
+  expect is_near(rect_at(tab, ".bolts li:nth-child(3) g:nth-of-type(2) .seam").width, 14.0 * 15.0)
 }
 
 test "a piece that's wider than the bolt is pointed out" {

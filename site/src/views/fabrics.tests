@@ -65,3 +65,12 @@ test "fabrics of your own can be brought back after a collection replaces them" 
   tab.click("Bring them back")
   expect tab.value("Name of fabric 1") == "Curtain"
 }
+
+test "the offspring of a quilt in one fabric are in that fabric too" {
+  tab = open_fabrics()
+  tab.click("Paint with fabric 4")
+  for number in 1..=9 { tab.click(css(".target:nth-child({number})")) }
+  tab.click("Breed")
+  fills = reading.patches(tab, ".litter li:nth-child(6)").map(it => it.fill)
+  expect Set.of(fills).keys() == ["url(#fabric-3)"]
+}

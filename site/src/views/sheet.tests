@@ -20,6 +20,9 @@ test "the cutting list has every piece, with its fabric and a quarter inch all a
     == "Madder #1, Midnight #2, Ochre #3, Linen #4, Spruce #5, Blush #6, Ochre #3, Midnight #2, Madder #1"
   expect listed(tab, 3) == "36½ in, 30½ in, 28½ in, 20½ in, 18½ in, 16½ in, 14½ in, 8½ in, 2½ in"
   expect listed(tab, 4) == "36 in, 30 in, 28 in, 20 in, 18 in, 16 in, 14 in, 8 in, 2 in"
+  expect tab.attribute(css(".cutting-list tbody tr:nth-child(3) rect"), "fill") == "url(#fabric-2)"
+  expect tab.has_text(css(".corner"), "a seam allowance of ¼ in on")
+  expect tab.attribute(css(".corner .seam"), "d") == "M44 6.35H6.35V24"
   expect tab.has_text(css(".unit"), "33 by 32 units, and each unit is 2 in.")
 }
 

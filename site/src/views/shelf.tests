@@ -11,11 +11,13 @@ test "a favorite outlasts its litter and a reload, and can be opened" {
   tab = open_tab("/")
   expect tab.has_text(css(".shelf"), "Press the heart")
   (parent, child) = (patches(tab, ".stage"), patches(tab, ".litter li:nth-child(5)"))
+  captions = tab.texts(css(".stage .caption, .litter li:nth-child(5) .caption"))
   tab.click("Keep offspring 5")
   tab.click("Keep this quilt")
   tab.click("Six more")
   tab.reload()
   expect shelved(tab) == [child, parent]
+  expect tab.texts(css(".shelf .caption")) == captions.reversed()
   tab.click("Open favorite 1")
   expect patches(tab, ".stage") == child
   expect tab.attribute("Keep this quilt", "aria-pressed") == "true"

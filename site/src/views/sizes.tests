@@ -40,3 +40,11 @@ test "centimeters are used everywhere, and are kept after a reload" {
   expect tab.texts(css(".stage .size")) == ["168.3 × 163.2 cm"]
   expect tab.texts(css(".litter .size")).count(it => it.ends_with(" cm")) == 6
 }
+
+test "nothing is discarded when a few squares fill a large quilt" {
+  tab = open_tab("/")
+  tab.click("Fewer")
+  tab.type("Longest side, at most", "108 in")
+  tab.type("Smallest piece you'll sew", "½ in")
+  expect tab.texts(css(".discarded")) == ["No layout had to be discarded."]
+}
