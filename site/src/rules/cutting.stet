@@ -26,6 +26,8 @@ pub fn pieces(quilt: Quilt, sizing: Sizing) -> List<Piece>? {
     }
   }
 
+  claim if result is some(listed) { are_lettered_by_size(listed) }
+
   tiling = quilt.layout.tiling
   if not sizing.can_sew(tiling) { return none }
 
@@ -36,6 +38,19 @@ pub fn pieces(quilt: Quilt, sizing: Sizing) -> List<Piece>? {
     cut = finished + 2 * sizing.allowance
     Piece { letter: letter(tiling.squares, at), square, slot: quilt.slots[at], finished, cut }
   })
+}
+
+// The letters start at A and skip none. No two pieces share one, and a larger piece's comes first.
+spec fn are_lettered_by_size(listed: [Piece]) -> Bool {
+  are_from_a = every piece in listed {
+    piece.letter.size == 1 and 'A' <= piece.letter[0] < 'A' + listed.size
+  }
+
+  are_from_a and every i, one in listed {
+    every j, other in listed {
+      (i == j or one.letter != other.letter) and (one.cut <= other.cut or one.letter < other.letter)
+    }
+  }
 }
 
 // The largest square is A. A layout has too few squares to get past Z.

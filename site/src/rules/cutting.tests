@@ -13,4 +13,10 @@ test "equal squares get different letters" {
   expect listed.map(it => it.letter).join("") == "ABCD"
 }
 
+test "the largest quilt is lettered from A to X, with equal squares in reading order" {
+  listed = pieces(Quilt(samples.twenty_four_squares()), lap_quilt) else []
+  ordered = listed.sorted_by(it => (-it.cut, it.square.top, it.square.left))
+  expect ordered.map(it => it.letter).join("") == "ABCDEFGHIJKLMNOPQRSTUVWX"
+}
+
 expect pieces(first_quilt, Sizing { ..lap_quilt, smallest: 17 }) is none

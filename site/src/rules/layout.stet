@@ -12,6 +12,7 @@ pub const most_squares = 24
 // The wires and their squares are in the same order, and each wire's current runs from its top.
 pub type Layout { pub readonly network: Network, pub readonly tiling: Tiling }
   claim @network.wires.size == @tiling.squares.size
+  claim @tiling.squares.size <= 24
 
 // Returns none if the network is too large, has a wire that carries no current, or isn't flat.
 pub fn grow(network: Network) -> Layout? {

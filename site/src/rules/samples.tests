@@ -29,6 +29,18 @@ pub fn four_patch() -> Layout {
   grown(network_of([(0, 2, 3, 0), (0, 1, 0, 1), (0, 1, 1, 3), (1, 2, 0, 2), (1, 2, 2, 3)]))
 }
 
+// 212 by 224, so it's taller than it's wide. It has the most squares that a layout can, and several
+// are equal. Their sides run from 97 down to 5.
+pub fn twenty_four_squares() -> Layout {
+  grown(network_of([
+    (13, 3, 2, 4), (0, 2, 0, 6), (13, 0, 5, 6), (0, 11, 9, 11), (13, 7, 4, 5), (2, 5, 11, 8),
+    (9, 3, 8, 2), (5, 6, 3, 10), (4, 12, 4, 3), (7, 5, 3, 5), (6, 3, 4, 1), (1, 2, 6, 2),
+    (7, 4, 4, 3), (2, 8, 8, 2), (8, 9, 8, 2), (0, 5, 5, 9), (10, 5, 12, 11), (5, 3, 1, 8),
+    (11, 5, 9, 12), (5, 6, 10, 1), (11, 10, 7, 11), (12, 6, 4, 3), (13, 1, 6, 2), (0, 2, 11, 0),
+    (11, 10, 12, 7),
+  ]))
+}
+
 // A layout that's `steps` random mutations away from `start`.
 pub fn wandered(take start: Layout, seed: Int, steps: Int) -> Layout {
   var rng = random.new(seed)

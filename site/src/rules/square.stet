@@ -24,6 +24,11 @@ pub fn Square.touches(self, other: Square) -> Bool {
 
 // The squares' positions in the list, from the largest down. Equal ones go in reading order.
 pub fn largest_first(squares: [Square]) -> List<Int> {
+  claim is_permutation(result, range_list(0, squares.size))
+  claim every later in 0..result.size {
+    every earlier in 0..later { squares[result[earlier]].side >= squares[result[later]].side }
+  }
+
   List
     .filled_by(squares.size, at => at)
     .sorted_by(at => (-squares[at].side, squares[at].top, squares[at].left))
