@@ -27,6 +27,9 @@ pub type Yardage {
   claim every later in 0..@cuts.size {
     every earlier in 0..later { not @cuts[earlier].place.overlaps(@cuts[later].place) }
   }
+  // The length stops where a piece does, and is no more than the pieces would take end to end.
+  claim @length == 0 or any cut in @cuts { cut.place.top + cut.piece.cut == @length }
+  claim @length <= @cuts.sum(cut => cut.piece.cut)
 
 pub data Cut { piece: Piece, place: Square }
 
@@ -40,19 +43,56 @@ pub fn yardages(pieces: [Piece], ruler: Ruler) -> List<Yardage> {
     is_permutation(needed.cuts.map(it => it.piece), pieces.filter(it => it.slot == needed.slot))
   }
 
+  // Nobody buys a fabric twice, or one that the quilt doesn't use.
+  claim every later in 0..result.size {
+    every earlier in 0..later { result[earlier].slot < result[later].slot }
+  }
+
+  claim every needed in result {
+    any piece in pieces { piece.slot == needed.slot }
+  }
+
+  claim every needed in result { suits_the_bolt(needed, ruler) and uses_its_width(needed) }
+
   List
     .filled_by(fabric.count, slot => lay_out(pieces, slot, ruler))
     .filter(it => not it.cuts.is_empty())
 }
 
+// The width is that of the cloth in the shop, unless a piece is wider. The figures are stated again
+// here, so that a slip in `usual_width` can't change the claim too.
+spec fn suits_the_bolt(needed: Yardage, ruler: Ruler) -> Bool {
+  bolt = if ruler == :inches { 40 * 8 } else { 102 * 10 }
+  needed.width == bolt
+    or any cut in needed.cuts { cut.piece.cut > bolt and cut.piece.cut == needed.width }
+}
+
+// A piece only goes further along the bolt than an earlier one if there's no room beside that one.
+spec fn uses_its_width(needed: Yardage) -> Bool {
+  every at, cut in needed.cuts {
+    every earlier in needed.cuts[..at] {
+      cut.place.top <= earlier.place.top
+        or not has_room_beside(needed, earlier.place, cut.piece.cut)
+    }
+  }
+}
+
+spec fn has_room_beside(needed: Yardage, place: Square, side: Size) -> Bool {
+  place.right() + side <= needed.width and every cut in needed.cuts {
+    not cut.place.overlaps(Square { left: place.right(), top: place.top, side })
+  }
+}
+
 fn lay_out(pieces: [Piece], slot: Slot, ruler: Ruler) -> Yardage {
-  claim result.slot == slot
+  claim result.slot == slot and suits_the_bolt(result, ruler) and uses_its_width(result)
   claim is_permutation(result.cuts.map(it => it.piece), pieces.filter(it => it.slot == slot))
 
   largest_first = pieces.filter(it => it.slot == slot).sorted_by(it => -it.cut)
   var yardage = Yardage { slot, width: usual_width(ruler), length: 0, cuts: [] }
   for at, piece in largest_first {
     invariant yardage.cuts.map(it => it.piece) == largest_first[..at]
+    invariant suits_the_bolt(yardage, ruler)
+    invariant uses_its_width(yardage)
 
     yardage.add(piece)
   }
@@ -72,6 +112,9 @@ fn Yardage.add(edit self, piece: Piece) {
 fn Yardage.find_room(self, side: Size) -> Square {
   claim result.side == side and every cut in @cuts { not cut.place.overlaps(result) }
   claim result.left == 0 or result.right() <= @width
+  claim every cut in @cuts {
+    result.top <= cut.place.top or not has_room_beside(self, cut.place, side)
+  }
 
   for (top, left) in @corners().sorted() {
     place = Square { left, top, side }
