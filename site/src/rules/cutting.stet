@@ -55,6 +55,9 @@ spec fn are_lettered_by_size(listed: [Piece]) -> Bool {
 
 // The largest square is A. A layout has too few squares to get past Z.
 fn letter(squares: [Square], at: Int) -> Text {
+  claim result.size == 1 and 'A' <= result[0] < 'A' + squares.size
+  claim largest_first(squares)[result[0] - 'A'] == at
+
   rank = largest_first(squares).find(at) else panic("every square has a rank")
   "ABCDEFGHIJKLMNOPQRSTUVWXYZ"[rank..rank + 1]
 }
