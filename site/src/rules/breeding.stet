@@ -33,6 +33,23 @@ pub fn breed(parent: Layout, sizing: Sizing, wishes: Wishes, seed: Int) -> Litte
     }
   }
 
+  claim every child in result.offspring { 5 <= child.tiling.squares.size <= 24 }
+  claim are_new(result.offspring, parent)
+
+  // Just those that can't be sewn count as discarded, and the rest fill all the places they can.
+  spec found = explore(parent, sizing, wishes, seed)
+  claim result.discarded == found.count(it => not sizing.can_sew(it.tiling))
+  claim result.offspring.size == min(6, found.size - result.discarded)
+
+  // A child that misses a wish comes after all that were found to meet them, and can be sewn.
+  claim every at, child in result.offspring {
+    meets(wishes, child.tiling, parent.tiling) or every other in found {
+      if sizing.can_sew(other.tiling) and meets(wishes, other.tiling, parent.tiling) {
+        result.offspring[..at].has(other)
+      }
+    }
+  }
+
   mutants = explore(parent, sizing, wishes, seed)
 
   // All-different layouts are rare, so they win ties even when nobody asked for them.
@@ -40,15 +57,47 @@ pub fn breed(parent: Layout, sizing: Sizing, wishes: Wishes, seed: Int) -> Litte
     it => (faults(it.tiling, parent.tiling, sizing, wishes), not it.tiling.is_all_different())
   )
   sewable = ranked.filter(it => sizing.can_sew(it.tiling))
+
+  // Those that meet the wishes have the fewest faults, so they're now at the front.
+  prove every later in 0..sewable.size {
+    every earlier in 0..later {
+      faults(sewable[earlier].tiling, parent.tiling, sizing, wishes)
+        <= faults(sewable[later].tiling, parent.tiling, sizing, wishes)
+    }
+  }
+
+  prove every it in found {
+    if sizing.can_sew(it.tiling) { sewable.has(it) }
+  }
+
   Litter { offspring: sewable.first_items(litter_size), discarded: ranked.size - sewable.size }
+}
+
+// None has the same sides as the parent, or as another of them.
+spec fn are_new(layouts: [Layout], parent: Layout) -> Bool {
+  layouts.all_distinct(it => sides(it.tiling))
+    and every it in layouts { sides(it.tiling) != sides(parent.tiling) }
+}
+
+spec fn meets(wishes: Wishes, child: Tiling, parent: Tiling) -> Bool {
+  gained = child.squares.size - parent.squares.size
+  (wishes.growth != :fewer or gained < 0)
+    and (wishes.growth != :more or gained > 0)
+    and (not wishes.all_different or child.is_all_different())
 }
 
 // Takes random walks from the parent until six faultless layouts have turned up, or it has tried
 // long enough. The walks start short, so that close relatives are found first.
 fn explore(parent: Layout, sizing: Sizing, wishes: Wishes, seed: Int) -> List<Layout> {
+  claim are_new(result, parent)
+  claim every mutant in result { mutant.tiling.squares.size >= 5 }
+
   var rng = random.new(seed), current = copy parent, walk_ends = 0
   var found = List<Layout>(), seen = Set.of([sides(parent.tiling)]), sewable = 0, faultless = 0
   for tried in 0..most_mutations {
+    invariant seen.has(sides(parent.tiling)) and every it in found { seen.has(sides(it.tiling)) }
+    invariant are_new(found, parent)
+
     if tried >= fewest_mutations and faultless >= litter_size { break }
 
     // Fewer squares make larger pieces. So if little can be sewn, it heads that way and keeps
@@ -93,10 +142,17 @@ table chance_of_adding(growth: Growth) -> F64 {
 }
 
 // Layouts that only rearrange the same pieces count as one.
-fn sides(tiling: Tiling) -> List<Size> { tiling.squares.map(it => it.side).sorted() }
+fn sides(tiling: Tiling) -> List<Size> {
+  claim is_permutation(result, tiling.squares.map(it => it.side))
+  claim every at in 1..result.size { result[at - 1] <= result[at] }
+
+  tiling.squares.map(it => it.side).sorted()
+}
 
 // How far a child is from what the quilter would want. A missed wish outweighs all the rest.
 fn faults(child: Tiling, parent: Tiling, sizing: Sizing, wishes: Wishes) -> Int {
+  claim (result < 8) == meets(wishes, child, parent)
+
   (short, long) = (min(child.width, child.height), max(child.width, child.height))
   has_wrong_count = match wishes.growth {
     :fewer => child.squares.size >= parent.squares.size

@@ -1,4 +1,7 @@
 import test_tabs { css, open_tab }
+import ../rules/breeding { Wishes }
+import ../rules/samples
+import ../rules/sizing { Sizing, lap_quilt }
 import ./reading
 
 with test_tabs
@@ -47,4 +50,14 @@ test "nothing is discarded when a few squares fill a large quilt" {
   tab.type("Longest side, at most", "108 in")
   tab.type("Smallest piece you'll sew", "½ in")
   expect tab.texts(css(".discarded")) == ["No layout had to be discarded."]
+}
+
+test "the page says how many layouts the litter discarded" {
+  tab = open_tab("/")
+  inches = each(1, 3)
+  tab.type("Smallest piece you'll sew", "{inches} in")
+  chosen = Sizing { ..lap_quilt, smallest: inches * 8 }
+  count = breeding.breed(samples.nine_squares(), chosen, Wishes {}, 1).discarded
+  expect tab.texts(css(".discarded"))
+    == ["Discarded {count} layouts with a piece under {inches} in, or too fine for the ruler."]
 }
