@@ -1,20 +1,17 @@
 // The drawings on the printed plan. On paper, each is at just the scale that it states.
 import ../rules/cutting { Piece }
+import ../rules/paper
 import ../rules/sizing { Sizing }
 import ../rules/tiling { Tiling }
 import ./frame { Frame, Patch, PatchRect }
 
-// This fits between the margins of both A4 and Letter paper.
-const most_microns = 170_000
-
 pub view ScalePlan(tiling: Tiling, pieces: [Piece], sizing: Sizing) {
   live frame = Frame(tiling)
   live marks = max(tiling.width, tiling.height) * sizing.scale(tiling)
-  live microns = @marks * sizing.ruler.microns_per_mark
-  live reduction = @microns.ceil_div(most_microns)
+  live on_paper = paper.plan_size(tiling, sizing)
 
   // The frame is 1000 units wide, and the drawing has a margin of 20 on each side.
-  live printed_mm = F64(@microns) / F64(@reduction) / 1000.0 * 1.04
+  live printed_mm = F64(@on_paper.microns) / 1000.0 * 1.04
   live allowance = F64(sizing.allowance) * 1000.0 / F64(@marks)
 
   <figure class="scale-plan">
@@ -41,7 +38,7 @@ pub view ScalePlan(tiling: Tiling, pieces: [Piece], sizing: Sizing) {
       }
     </svg>
     <figcaption>
-      "Scale 1:{@reduction} when printed at 100%. Heavy lines are seams, and fine lines are cut edges."
+      "Scale 1:{@on_paper.reduction} when printed at 100%. Heavy lines are seams, and fine lines are cut edges."
     </figcaption>
   </figure>
 }

@@ -1,0 +1,14 @@
+import ./samples
+import ./sizing { lap_quilt }
+
+test "a quilt of 66 inches is drawn at a tenth of its size" {
+  expect plan_size(samples.nine_squares().tiling, lap_quilt)
+    == PlanSize { reduction: 10, microns: 167_640 }
+}
+
+test "a quilt of 170 cm just fits at that scale, and a larger one doesn't" {
+  tiling = samples.four_patch().tiling
+  metric = Sizing { ..lap_quilt, ruler: :centimeters, longest: 1700 }
+  expect plan_size(tiling, metric) == PlanSize { reduction: 10, microns: 170_000 }
+  expect plan_size(tiling, Sizing { ..metric, longest: 1702 }).reduction == 11
+}
