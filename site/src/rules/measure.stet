@@ -32,6 +32,10 @@ pub fn Measure.in_sizing(self, sizing: Sizing) -> Marks {
 }
 
 pub fn Measure.set(self, edit sizing: Sizing, marks: Marks) {
+  claim sizing.ruler == old sizing.ruler and every measure: Measure {
+    measure.in_sizing(sizing) == if measure == self { marks } else { measure.in_sizing(old sizing) }
+  }
+
   match self {
     :longest => sizing.longest = marks
     :smallest => sizing.smallest = marks

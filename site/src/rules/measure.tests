@@ -8,3 +8,22 @@ test "a lap quilt goes to centimeters and back" {
 
 expect Measure.allowance.choices(:inches) == [1, 2, 3, 4, 5]
 expect Measure.longest.choices(:inches).last() == 108 * 8
+
+fn microns(marks: Int, units: Ruler) -> Int {
+  if units == :inches { marks * 25_400 / 8 } else { marks * 1000 }
+}
+
+test "every choice on one ruler goes to the nearest choice on the other" {
+  (from, to) = each((Ruler.inches, Ruler.centimeters), (Ruler.centimeters, Ruler.inches))
+  for length in Measure.all {
+    for marks in length.choices(from) {
+      var chosen = converted(lap_quilt, from)
+      length.set(edit chosen, marks)
+      moved = length.in_sizing(converted(chosen, to))
+      error = (microns(moved, to) - microns(marks, from)).abs()
+      expect length.choices(to).has(moved)
+      expect length.choices(to).all(it => (microns(it, to) - microns(marks, from)).abs() >= error)
+      expect converted(chosen, from) == chosen
+    }
+  }
+}

@@ -23,9 +23,17 @@ pub fn Ruler.number(self, marks: Int) -> Text {
 // meter.
 pub fn Ruler.to_buy(self, marks: Int) -> Text {
   match self {
-    :inches => "{eighths(marks.ceil_div(36))} yd"
-    :centimeters => "{tenths(marks.ceil_div(100))} m"
+    :inches => "{eighths(@shop_steps(marks))} yd"
+    :centimeters => "{tenths(@shop_steps(marks))} m"
   }
+}
+
+// The fewest eighths of a yard, or tenths of a meter, that are at least this long.
+fn Ruler.shop_steps(self, marks: Int) -> Int {
+  spec step_microns = if self == :inches { 914_400 / 8 } else { 1_000_000 / 10 }
+  claim (result - 1) * step_microns < marks * @microns_per_mark <= result * step_microns
+
+  marks.ceil_div(if self == :inches { 36 } else { 100 })
 }
 
 fn eighths(count: Int) -> Text {

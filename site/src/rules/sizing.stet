@@ -30,6 +30,8 @@ pub fn Sizing.can_sew(self, tiling: Tiling) -> Bool {
 
 // The least `longest` at which the tiling could be sewn.
 pub fn Sizing.length_needed(self, tiling: Tiling) -> Int {
+  claim @can_sew(tiling) == (@longest >= result)
+
   @smallest.ceil_div(tiling.smallest_side()) * max(tiling.width, tiling.height)
 }
 
