@@ -20,18 +20,32 @@ pub fn Quilt.new(layout: Layout) -> Quilt {
 }
 
 pub fn Quilt.shuffled(self, seed: Int) -> Quilt {
+  claim result.layout == @layout
+
   var rng = random.new(seed), order = all_slots
   rng.shuffle(edit order)
   Quilt { layout: @layout, slots: deal(@layout.tiling.squares, order, []) }
 }
 
-pub fn Quilt.paint(edit self, square: Int, slot: Slot) { @slots[square] = slot }
+pub fn Quilt.paint(edit self, square: Int, slot: Slot) {
+  claim @layout == old @layout
+  claim every at, was in old @slots {
+    @slots[at] == if at == square { slot } else { was }
+  }
+
+  @slots[square] = slot
+}
 
 // Each of the child's squares keeps the fabric that its wire had, unless that now matches a
 // neighbor's. But if the quilter chose to let neighbors match, then every square keeps its fabric,
 // and no other fabric is brought in.
 pub fn Quilt.dress(self, child: Layout) -> Quilt {
   claim result.layout == child
+  claim if @has_matching_neighbors() {
+    every at, slot in result.slots {
+      @slots.has(slot) and slot == (@slot_of_wire(child.network.wires[at].id) else slot)
+    }
+  }
 
   inherited = child.network.wires.map(wire => @slot_of_wire(wire.id))
   if not @has_matching_neighbors() {
@@ -61,6 +75,7 @@ fn Quilt.has_matching_neighbors(self) -> Bool {
 // so six fabrics are enough to keep it from matching any.
 fn deal(squares: [Square], choices: [Slot], preferred: [Slot?]) -> List<Slot> {
   claim result.size == squares.size
+  claim every slot in result { choices.has(slot) }
 
   var slots = List.filled(squares.size, choices[0]), done = List<Int>()
   for at in square.largest_first(squares) {

@@ -11,6 +11,19 @@ test "squares keep the fabrics of their wires" (seed: u32) {
   expect parent.dress(parent.layout).slots == parent.slots
 }
 
+test "an offspring's square only loses its wire's fabric to a neighbor" (seed: u32) {
+  parent = Quilt(wandered(nine_squares(), seed, 20)).shuffled(seed)
+  child = parent.dress(wandered(parent.layout, seed, 4))
+  squares = child.layout.tiling.squares
+  for was_at, wire in parent.layout.network.wires {
+    at = child.layout.network.wires.find_where(it => it.id == wire.id) else continue
+    nearby = List
+      .filled_by(squares.size, other => other)
+      .filter(it => it == at or squares[it].touches(squares[at]))
+    expect nearby.any(it => child.slots[it] == parent.slots[was_at])
+  }
+}
+
 test "a quilt of two fabrics has offspring of those two" (seed: u32) {
   parent = Quilt.of(nine_squares(), [4, 4, 4, 1, 1, 1, 4, 1, 1]) else panic("it has nine squares")
   expect parent.has_matching_neighbors()
