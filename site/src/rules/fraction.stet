@@ -17,17 +17,25 @@ pub fn whole(number: Int) -> Fraction { Fraction { numerator: number, denominato
 pub fn Fraction.is_zero(self) -> Bool { @numerator == 0 }
 
 pub fn Fraction.minus(self, other: Fraction) -> Fraction {
+  claim result.numerator * (@denominator * other.denominator)
+    == (@numerator * other.denominator - other.numerator * @denominator) * result.denominator
+
   // The least common denominator keeps the numbers in between small.
   shared = least_common_multiple(@denominator, other.denominator)
   Fraction(@numerator_over(shared) - other.numerator_over(shared), shared)
 }
 
 pub fn Fraction.times(self, other: Fraction) -> Fraction {
+  claim result.numerator * (@denominator * other.denominator)
+    == @numerator * other.numerator * result.denominator
+
   Fraction(@numerator * other.numerator, @denominator * other.denominator)
 }
 
 pub fn Fraction.divided_by(self, other: Fraction) -> Fraction {
   require other.numerator != 0
+  claim result.numerator * (@denominator * other.numerator)
+    == @numerator * other.denominator * result.denominator
 
   Fraction(@numerator * other.denominator, @denominator * other.numerator)
 }
