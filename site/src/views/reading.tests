@@ -31,6 +31,14 @@ pub fn Drawn.shared_area(self, other: Drawn) -> F64 {
   max(across, 0.0) * max(down, 0.0)
 }
 
+// Whether this lies `margin` outside the other, on all four sides.
+pub fn Drawn.surrounds(self, inner: Drawn, margin: F64) -> Bool {
+  is_near(@left + margin, inner.left)
+    and is_near(@top + margin, inner.top)
+    and is_near(@width - 2.0 * margin, inner.width)
+    and is_near(@height - 2.0 * margin, inner.height)
+}
+
 // Whether these are squares that don't overlap, and have the area of the rectangle around them.
 pub fn fill_a_rectangle(drawn: [Drawn]) -> Bool {
   width = span(drawn.flat_map(it => [it.left, it.left + it.width]))

@@ -1,4 +1,6 @@
 import test_tabs { BrowserTab, css, open_tab }
+import ../rules/tape { marks_in }
+import ./bred { Bred }
 import ./reading { is_near, rect_at }
 
 with test_tabs
@@ -9,9 +11,11 @@ fn open_pattern() -> BrowserTab {
   tab
 }
 
-fn listed(tab: BrowserTab, column: Int) -> Text {
-  tab.texts(css(".cutting-list tbody td:nth-child({column})")).join(", ")
+fn cells(tab: BrowserTab, column: Int) -> List<Text> {
+  tab.texts(css(".cutting-list tbody td:nth-child({column})"))
 }
+
+fn listed(tab: BrowserTab, column: Int) -> Text { cells(tab, column).join(", ") }
 
 test "the cutting list has every piece, with its fabric and a quarter inch all around" {
   tab = open_pattern()
@@ -87,4 +91,21 @@ test "the sewing order unwinds both of the first quilt's spirals" {
     "Finish sewing H+G to D+I.",
   ]
   expect tab.count(css(".steps .partial")) == 2
+}
+
+test "a bred quilt's size and cutting list are those of its picture" {
+  Bred { tab, is_metric, pieces: wanted, .. } = bred.each_pattern()
+  ordered = wanted.sorted_by(it => it.letter[..])
+  expect listed(tab, 1) == ordered.map(it => it.letter).join(", ")
+  expect listed(tab, 2) == ordered.map(it => bred.titles[it.slot]).join(", ")
+  (cut, finished) = (cells(tab, 3), cells(tab, 4))
+  expect cut.map(it => marks_in(it)) == ordered.map(it => it.cut)
+  expect finished.map(it => marks_in(it)) == ordered.map(it => it.side)
+  unit = if is_metric { " cm" } else { " in" }
+  expect (cut + finished).all(it => it.ends_with(unit))
+
+  size = tab.texts(css(".pattern .size"))[0]
+  (width, some(height)) = size.cut_text(" × ") else panic("a size has two lengths")
+  expect wanted.map(it => it.left + it.side).max() == marks_in(width + unit)
+  expect wanted.map(it => it.top + it.side).max() == marks_in(height)
 }

@@ -1,0 +1,58 @@
+import test_tabs { css }
+import ../rules/tape { marks_in }
+import ./bred { Bred }
+import ./reading { is_near, rect_at }
+
+with test_tabs
+
+test "a bred quilt's plan has each piece in its place, with its own label and cut edge" {
+  Bred { tab, is_metric, allowance, long, pieces } = bred.each_pattern()
+  expect tab.count(css(".scale-plan .seam")) == pieces.size
+  seams = List.filled_by(pieces.size, at => rect_at(tab, ".scale-plan .seam:nth-of-type({at + 1})"))
+  corner = seams.min_by(it => it.left + it.top) else panic("a quilt has squares")
+  mark = 1000.0 / F64(long)
+  for at, piece in pieces {
+    seam = seams[at]
+    expect seam.fill == "url(#fabric-{piece.slot})" and is_near(seam.width, F64(piece.side) * mark)
+    expect is_near(seam.left - corner.left, F64(piece.left) * mark)
+    expect is_near(seam.top - corner.top, F64(piece.top) * mark)
+    edge = rect_at(tab, ".scale-plan .cut-edge:nth-of-type({at + 1})")
+    expect edge.surrounds(seam, F64(allowance) * mark)
+
+    // The first group holds the cut edges.
+    label = ".scale-plan .label:nth-of-type({at + 2})"
+    middle = "translate({seam.left + seam.width / 2.0} {seam.top + seam.width / 2.0})"
+    expect tab.attribute(css(label), "transform") == middle
+    said = tab.texts(css("{label} text"))
+    if seam.width < 100.0 {
+      expect said == [piece.letter]
+    } else {
+      expect said[0] == piece.letter and said[2] == "#{piece.slot + 1}"
+      expect marks_in(said[1].replace("cut ", "") + if is_metric { " cm" } else { " in" })
+        == piece.cut
+    }
+  }
+}
+
+test "a tall quilt and its corner print at the scales that they state, on both rulers" {
+  set_time_limit(120s)
+  Bred { tab, is_metric, long, pieces, .. } = bred.largest_pattern(each(false, true))
+  tab.resize(703, 1000)
+  tab.set_printing(true)
+  expect not tab.overflows_horizontally(css("html"))
+
+  // The quilt is 224 cm or 84 inches tall, and the plan has 17 cm.
+  reduction = if is_metric { 14 } else { 13 }
+  expect long == if is_metric { 2240 } else { 84 * 8 }
+  expect tab.has_text(css(".scale-plan"), "Scale 1:{reduction} ")
+
+  pixels_a_mm = 96.0 / 25.4
+  mark = pixels_a_mm * (if is_metric { 1.0 } else { 25.4 / 8.0 }) / F64(reduction)
+  boxes = tab.bounding_boxes(css(".scale-plan .seam"))
+  for at, piece in pieces {
+    expect (boxes[at].x - boxes[0].x - F64(piece.left - pieces[0].left) * mark).abs() < 0.1
+    expect (boxes[at].y - boxes[0].y - F64(piece.top - pieces[0].top) * mark).abs() < 0.1
+  }
+
+  expect (tab.bounding_box(css(".corner rect")).width - 44.0 * pixels_a_mm).abs() < 0.1
+}
