@@ -5,7 +5,8 @@ import ./square { Square }
 pub type Direction = across | down
 
 // A seam that runs across lies at the depth `line`, and goes from `from` on the left to `to`. Its
-// `before` pieces are above it. For one that runs down, they're to its left.
+// `before` pieces are above it. For one that runs down, they're to its left, and every piece's
+// square has its `left` and `top` swapped.
 pub data Seam {
   direction: Direction,
   line: Int,

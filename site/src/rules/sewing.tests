@@ -76,3 +76,26 @@ test "the steps join each pair of neighbors once, along edges that are already w
   neighbors = squares.sum(a => squares.count(b => a.touches(b))) / 2
   expect joined.size == neighbors and Set.of(joined).size == neighbors
 }
+
+test "a partial seam starts where its pieces are flush, and is finished later" (seed: u32) {
+  grown = samples.wandered(samples.twenty_four_squares(), seed, 10)
+  all = steps(pieces_of(grown))
+  for at, step in all {
+    match step {
+      :begin(it, end) => {
+        (one, other) = it.pieces_at(end)
+        (a, b) = (grown.tiling.squares[position(one)], grown.tiling.squares[position(other)])
+        flush = [
+          ("left", a.left == b.left), ("right", a.right() == b.right()),
+          ("top", a.top == b.top), ("bottom", a.bottom() == b.bottom()),
+        ]
+        expect flush.any(
+          ((name, is_flush)) => is_flush and step.instruction().contains("the {name},")
+        )
+        expect all[at..].has(:finish(it))
+      }
+      :finish(it) => expect all[..at].any(earlier => earlier is :begin(begun, _) and begun == it)
+      :sew(_) => {}
+    }
+  }
+}

@@ -1,4 +1,6 @@
 import test_tabs { css, open_tab }
+import ../rules/tape { marks_in }
+import ./bred { Bred, Wanted }
 import ./reading { is_near, rect_at }
 
 with test_tabs
@@ -34,4 +36,43 @@ test "a fabric that's painted out isn't bought" {
   tab.click("Square 6, of side 8, in Blush #6")
   tab.click("Pattern")
   expect tab.texts(css(".bolts b")) == ["1½ yd", "⅞ yd", "1¼ yd", "⅝ yd", "⅝ yd"]
+}
+
+test "a bred quilt's pieces fit on the fabric that it says to buy, with little left over" {
+  set_time_limit(240s)
+  quilt = bred.each_pattern()
+  bolt = if quilt.is_metric { "102 cm" } else { "40 in" }
+  expect quilt.tab.has_text(css(".pattern"), "For fabric that's {bolt} wide")
+
+  used = Set.of(quilt.pieces.map(it => it.slot)).keys().sorted()
+  expect quilt.tab.texts(css(".bolts p span")) == used.map(slot => bred.titles[slot])
+  for at, slot in used {
+    own = quilt.pieces.filter(it => it.slot == slot)
+    expect_enough(quilt, ".bolts li:nth-child({at + 1})", own, marks_in(bolt))
+  }
+}
+
+fn expect_enough(quilt: Bred, item: Str, pieces: [Wanted], bolt: Int) {
+  tab = quilt.tab
+  width = max(bolt, pieces.map(it => it.cut).max() else 0)
+  warned =
+    tab.texts(css("{item} small")).map(it => it.replace("Needs wide fabric, of at least ", ""))
+  expect warned.size == Int(width > bolt) and warned.all(it => marks_in(it[..it.size - 1]) == width)
+
+  // The diagram is 600 units across, whatever the cloth's width.
+  (cloth, mark) = (reading.size_at(tab, "{item} .spare"), 600.0 / F64(width))
+  spare = F64(marks_in(tab.texts(css("{item} b"))[0])) - (cloth.height / mark).round()
+  expect cloth.width == 600.0 and 0.0 <= spare < if quilt.is_metric { 100.0 } else { 36.0 }
+
+  letters = tab.texts(css("{item} text"))
+  expect letters.sorted() == pieces.map(it => it.letter).sorted()
+  cuts =
+    List.filled_by(letters.size, at => rect_at(tab, "{item} g:nth-of-type({at + 1}) .cut-edge"))
+  for at, cut in cuts {
+    expect is_near(cut.width, F64(quilt.piece(letters[at]).cut) * mark)
+    expect is_near(cut.shared_area(cloth), cut.width * cut.width)
+    expect is_near(cuts.sum(other => cut.shared_area(other)), cut.width * cut.width)
+    seam = rect_at(tab, "{item} g:nth-of-type({at + 1}) .seam")
+    expect cut.surrounds(seam, F64(quilt.allowance) * mark)
+  }
 }

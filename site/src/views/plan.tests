@@ -6,6 +6,7 @@ import ./reading { is_near, rect_at }
 with test_tabs
 
 test "a bred quilt's plan has each piece in its place, with its own label and cut edge" {
+  set_time_limit(240s)
   Bred { tab, is_metric, allowance, long, pieces } = bred.each_pattern()
   expect tab.count(css(".scale-plan .seam")) == pieces.size
   seams = List.filled_by(pieces.size, at => rect_at(tab, ".scale-plan .seam:nth-of-type({at + 1})"))

@@ -17,6 +17,12 @@ pub fn rect_at(tab: BrowserTab, selector: Str) -> Drawn {
   }
 }
 
+// For a rect that has no x or y, and so lies at the origin.
+pub fn size_at(tab: BrowserTab, selector: Str) -> Drawn {
+  (width, height) = (number_at(tab, selector, "width"), number_at(tab, selector, "height"))
+  Drawn { left: 0.0, top: 0.0, width, height, fill: "" }
+}
+
 // The patches of the quilt that's pictured inside this element.
 pub fn patches(tab: BrowserTab, within: Str) -> List<Drawn> {
   count = tab.count(css("{within} .cloth"))

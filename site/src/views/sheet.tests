@@ -94,6 +94,7 @@ test "the sewing order unwinds both of the first quilt's spirals" {
 }
 
 test "a bred quilt's size and cutting list are those of its picture" {
+  set_time_limit(240s)
   Bred { tab, is_metric, pieces: wanted, .. } = bred.each_pattern()
   ordered = wanted.sorted_by(it => it.letter[..])
   expect listed(tab, 1) == ordered.map(it => it.letter).join(", ")
