@@ -20,3 +20,15 @@ pub fn Design.quilt(self) -> Quilt? {
   if Set.of(ids).size < ids.size { return none }
   Quilt.of(try layout.grow(@network), @slots)
 }
+
+// A damaged design doesn't take the others with it. Trying the whole list first keeps it a saved
+// type, so that check stops a change to Design that would lose people's favorites.
+pub fn read_list(saved: Str) -> List<Design>? {
+  json.decode_saved<List<Design>>(saved) catch _ { return salvage(saved) }
+}
+
+fn salvage(saved: Str) -> List<Design>? {
+  parsed = json.parse(saved) catch _ { return none }
+  items = try parsed.root().as_list()
+  items.list().filter_map(item => json.try_decode<Design>(item.json()))
+}

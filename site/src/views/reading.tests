@@ -1,4 +1,4 @@
-// Reads drawings back from the page, for the page tests to share.
+// Reads drawings back from the page, and damages what it saves, for the page tests to share.
 import test_tabs { BrowserTab, css }
 
 pub data Drawn { left: F64, top: F64, width: F64, height: F64, fill: Text }
@@ -57,4 +57,14 @@ pub fn fill_a_rectangle(drawn: [Drawn]) -> Bool {
 fn span(edges: [F64]) -> F64 {
   ordered = edges.sorted()
   ordered[ordered.size - 1] - ordered[0]
+}
+
+// Replaces part of what's saved under `key`, reloads the page, and returns the damaged text.
+pub fn damage(tab: BrowserTab, key: Str, part: Str, replacement: Str) -> Text {
+  saved = tab.stored(:local, key) else ""
+  expect saved.contains(part)
+  damaged = saved.replace(part, replacement)
+  tab.store(:local, key, damaged)
+  tab.reload()
+  damaged
 }

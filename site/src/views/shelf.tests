@@ -47,3 +47,50 @@ test "two tabs add to the same shelf" {
   other.click("Keep offspring 2")
   expect shelved(tab).size == 2 and shelved(tab) == shelved(other)
 }
+
+// Keeps the first quilt between two of its offspring.
+fn keep_three() -> BrowserTab {
+  tab = open_tab("/")
+  for name in ["offspring 2", "this quilt", "offspring 4"] { tab.click("Keep {name}") }
+  tab
+}
+
+test "a damaged favorite doesn't take the others with it" {
+  tab = keep_three()
+  kept = shelved(tab)
+  damaged = reading.damage(
+    tab,
+    "favorites",
+    `"slots":[0,1,2,5,2,1,3,0,4]`,
+    each(`"slots":[6,1,2,5,2,1,3,0,4]`, `"slots":[0,1,2]`, `"slots":"red"`, `"stols":[]`),
+  )
+  expect shelved(tab) == [kept[0], kept[2]] and tab.stored(:local, "favorites") == damaged
+  tab.click("Keep this quilt")
+  tab.reload()
+  expect shelved(tab) == [kept[0], kept[2], kept[1]]
+}
+
+test "a favorite that was saved with a wire backward can still be removed" {
+  tab = keep_three()
+  kept = shelved(tab)
+  _ = reading.damage(
+    tab,
+    "favorites",
+    `"id":1,"top":0,"bottom":2,"left":0,"right":2`,
+    `"id":1,"top":2,"bottom":0,"left":2,"right":0`,
+  )
+  expect shelved(tab)[1] == kept[1]
+  tab.click("Keep favorite 2")
+  expect shelved(tab).size == 2 and not shelved(tab).has(kept[1])
+}
+
+test "a shelf that can't be read at all starts again, and its text is set aside" {
+  tab = open_tab("/")
+  damaged = each(`[{"network":{"batt`, `{"favorites":[]}`)
+  tab.store(:local, "favorites", damaged)
+  tab.reload()
+  expect shelved(tab).is_empty()
+  tab.click("Keep this quilt")
+  expect shelved(tab) == [patches(tab, ".stage")]
+  expect tab.stored(:local, "favorites.unread") == damaged
+}
