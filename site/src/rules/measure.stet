@@ -43,8 +43,11 @@ pub fn Measure.set(self, edit sizing: Sizing, marks: Marks) {
   }
 }
 
-// Moves each length to the nearest choice on another ruler.
+// Moves each length to the nearest choice on this ruler.
 pub fn converted(sizing: Sizing, ruler: Ruler) -> Sizing {
+  claim result.ruler == ruler
+  claim every measure: Measure { measure.choices(ruler).has(measure.in_sizing(result)) }
+
   Sizing {
     ruler,
     longest: nearest(:longest, sizing, ruler),

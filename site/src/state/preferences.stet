@@ -8,7 +8,8 @@ import ../rules/sizing { Marks, lap_quilt }
 live saved_sizing = storage.slot("sizing", lap_quilt)
 live saved_wishes = storage.slot("wishes", Wishes {})
 
-pub live sizes = @saved_sizing.value
+// A damaged save can hold lengths that the controls don't offer, and so couldn't show.
+pub live sizes = measure.converted(@saved_sizing.value, @saved_sizing.value.ruler)
 pub live wishes = @saved_wishes.value
 
 pub fn wish_for_growth(growth: Growth) { @saved_wishes.change(it => it.growth = growth) }

@@ -1,4 +1,4 @@
-import test_tabs { css, open_tab }
+import test_tabs { BrowserTab, css, open_tab }
 import ../rules/breeding { Wishes }
 import ../rules/samples
 import ../rules/sizing { Sizing, lap_quilt }
@@ -60,4 +60,39 @@ test "the page says how many layouts the litter discarded" {
   count = breeding.breed(samples.nine_squares(), chosen, Wishes {}, 1).discarded
   expect tab.texts(css(".discarded"))
     == ["Discarded {count} layouts with a piece under {inches} in, or too fine for the ruler."]
+}
+
+// The three lengths in marks, and then the ruler.
+fn chosen_sizes(tab: BrowserTab) -> List<Text> {
+  Measure.all.map(it => tab.value(it.label)) + [tab.value("Units")]
+}
+
+test "saved sizes that can't be read give way to a lap quilt's" {
+  tab = open_tab("/")
+  tab.type("Units", "Centimeters")
+  (part, replacement) = each(
+    (`"longest":1700`, `"longest":0`),
+    (`"longest":1700`, `"longest":2751`),
+    (`"smallest":25`, `"smallest":0`),
+    (`"allowance":6`, `"allowance":-6`),
+    (`"allowance":6`, `"allowance":6.5`),
+    (`centimeters`, `cubits`),
+    (`}`, ""),
+  )
+  _ = reading.damage(tab, "sizing", part, replacement)
+  expect chosen_sizes(tab) == ["528", "8", "2", "inches"]
+  expect tab.texts(css(".stage .size")) == ["66 × 64 in"] and tab.count(css(".litter li")) == 6
+  tab.type("Seam allowance", "½ in")
+  tab.reload()
+  expect chosen_sizes(tab) == ["528", "8", "4", "inches"]
+}
+
+test "saved sizes that aren't on offer become the nearest that are, in the pattern too" {
+  tab = open_tab("/")
+  tab.type("Units", "Centimeters")
+  _ = reading.damage(tab, "sizing", "centimeters", "inches")
+  expect chosen_sizes(tab) == ["864", "24", "5", "inches"]
+  tab.click("Pattern")
+  expect tab.texts(css(".pattern .size")) == ["107¼ × 104 in"]
+  expect tab.has_text(css(".corner"), "a seam allowance of ⅝ in on")
 }
