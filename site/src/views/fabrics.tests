@@ -74,3 +74,47 @@ test "the offspring of a quilt in one fabric are in that fabric too" {
   fills = reading.patches(tab, ".litter li:nth-child(6)").map(it => it.fill)
   expect Set.of(fills).keys() == ["url(#fabric-3)"]
 }
+
+test "saved fabrics that can't be read give way to the first six, and the paint stays" {
+  set_time_limit(120s)
+  tab = open_fabrics()
+  tab.click("Amish")
+  tab.click(css(".target:nth-child(3)"))
+  (part, replacement) = each(
+    (`#5d2a5c`, `url(#puff)`),
+    (`"print":"solid"}]`, `"print":"paisley"}]`),
+    (`,{"name":"Moss","color":"#8a9a3c","print":"solid"}`, ""),
+    (`]`, `,{"name":"Seventh","color":"#000000","print":"solid"}]`),
+    (`"Plum"`, `null`),
+    (`]`, ""),
+  )
+  _ = reading.damage(tab, "fabrics", part, replacement)
+  tab.click("Fabrics")
+  expect tab.attribute("Hearth", "aria-pressed") == "true" and slots(tab) == "010521304"
+  tab.type("Name of fabric 6", "Apron")
+  tab.reload()
+  tab.click("Fabrics")
+  expect tab.value("Name of fabric 1") == "Madder" and tab.value("Name of fabric 6") == "Apron"
+}
+
+test "two tabs can each change a fabric, without losing the other's" {
+  (tab, other) = (open_fabrics(), open_fabrics())
+  tab.type("Name of fabric 1", "Apron")
+  other.type("Name of fabric 2", "Curtain")
+  other.type("Print of fabric 1", "Dots")
+  expect tab.value("Name of fabric 2") == "Curtain" and tab.value("Print of fabric 1") == "dots"
+  expect other.value("Name of fabric 1") == "Apron"
+}
+
+test "Undo takes back a shuffle, and a favorite keeps the paint that it had" {
+  tab = open_fabrics()
+  tab.click("Shuffle")
+  shuffled = slots(tab)
+  tab.click("Keep this quilt")
+  tab.click("Undo")
+  expect slots(tab) == "012521304" and shuffled != "012521304"
+  tab.reload()
+  expect tab.is_disabled("Redo")
+  tab.click("Open favorite 1")
+  expect slots(tab) == shuffled
+}

@@ -41,6 +41,8 @@ test "Six more changes the offspring and keeps the quilt" {
   (parent, before) = (patches(tab, ".stage"), captions(tab))
   tab.click("Six more")
   expect patches(tab, ".stage") == parent and captions(tab) != before
+  tab.click("Undo")
+  expect captions(tab) == before
 }
 
 test "Undo, Redo and a reload each bring back a quilt with the same six offspring" {
@@ -84,6 +86,15 @@ test "a saved quilt that doesn't grow gives way to the first one" {
   tab.store(:local, "bench", saved.replace(`"left":`, `"left":9`))
   tab.reload()
   expect tab.texts(css(".stage .size")) == ["66 × 64 in"] and tab.count(css(".litter li")) == 6
+}
+
+test "saved wishes that can't be read are forgotten" {
+  tab = open_tab("/")
+  first = captions(tab)
+  tab.click("More")
+  expect captions(tab) != first
+  _ = reading.damage(tab, "wishes", "more", "most")
+  expect captions(tab) == first and tab.attribute("Any", "aria-pressed") == "true"
 }
 
 test "breeding goes on when the browser can't save" {

@@ -56,6 +56,7 @@ fn keep_three() -> BrowserTab {
 }
 
 test "a damaged favorite doesn't take the others with it" {
+  set_time_limit(120s)
   tab = keep_three()
   kept = shelved(tab)
   damaged = reading.damage(

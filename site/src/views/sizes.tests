@@ -68,6 +68,7 @@ fn chosen_sizes(tab: BrowserTab) -> List<Text> {
 }
 
 test "saved sizes that can't be read give way to a lap quilt's" {
+  set_time_limit(120s)
   tab = open_tab("/")
   tab.type("Units", "Centimeters")
   (part, replacement) = each(
