@@ -7,7 +7,7 @@ import ./sizing { Sizing }
 import ./tiling { Tiling }
 
 const litter_size = 6
-const fewest_squares = 5
+pub const fewest_squares = 5
 const fewest_mutations = 80
 const most_mutations = 900
 

@@ -1,6 +1,7 @@
 // A quilt as it's saved. That's just its network and its fabrics, so the squares are grown and
 // checked again whenever it's loaded.
 import json { Json }
+import ./breeding { fewest_squares }
 import ./fabric { Slot }
 import ./layout
 import ./network { Network }
@@ -16,6 +17,9 @@ pub fn Design.new(quilt: Quilt) -> Design {
 
 // Returns none if what was saved has been damaged.
 pub fn Design.quilt(self) -> Quilt? {
+  // Breeding never goes below this, and can't always climb back from there.
+  if @network.wires.size < fewest_squares { return none }
+
   ids = @network.with_battery().map(wire => wire.id)
   if Set.of(ids).size < ids.size { return none }
   Quilt.of(try layout.grow(@network), @slots)
