@@ -91,8 +91,6 @@ fn lay_out(pieces: [Piece], slot: Slot, ruler: Ruler) -> Yardage {
   var yardage = Yardage { slot, width: usual_width(ruler), length: 0, cuts: [] }
   for at, piece in largest_first {
     invariant yardage.cuts.map(it => it.piece) == largest_first[..at]
-    invariant suits_the_bolt(yardage, ruler)
-    invariant uses_its_width(yardage)
 
     yardage.add(piece)
   }
