@@ -50,6 +50,7 @@ test "when no piece would be large enough, all are discarded" {
   cushion = Sizing { ..lap_quilt, longest: 128, smallest: 48 }
   litter = breed(samples.nine_squares(), cushion, Wishes {}, 1)
   expect litter.offspring.is_empty() and litter.discarded > 0
+  expect litter.discarded == explore(samples.nine_squares(), cushion, Wishes {}, 1).size
 }
 
 test "the seed decides the litter" {

@@ -74,5 +74,6 @@ fn expect_enough(quilt: Bred, item: Str, pieces: [Wanted], bolt: Int) {
     expect is_near(cuts.sum(other => cut.shared_area(other)), cut.width * cut.width)
     seam = rect_at(tab, "{item} g:nth-of-type({at + 1}) .seam")
     expect cut.surrounds(seam, F64(quilt.allowance) * mark)
+    expect reading.is_centered_on(tab, "{item} g:nth-of-type({at + 1}) text", cut)
   }
 }

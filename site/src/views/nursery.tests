@@ -1,5 +1,5 @@
 import test_tabs { BrowserTab, css, open_tab }
-import ./reading { patches }
+import ./reading { is_near, patches }
 
 with test_tabs
 
@@ -34,6 +34,18 @@ test "the offspring that's picked becomes the quilt, even by a double click" {
 
   expect patches(tab, ".stage") == picked
   expect tab.count(css(".litter li")) == 6
+}
+
+test "each square of a picked quilt is labeled with its side" {
+  tab = open_tab("/")
+  tab.click("Choose offspring 6")
+  sides = tab.texts(css(".sides text")).map(it => it.to_float() else panic("it isn't a number"))
+  drawn = patches(tab, ".stage")
+  expect sides.size == drawn.size
+  for at, patch in drawn {
+    expect is_near(patch.width * sides[0], drawn[0].width * sides[at])
+    expect reading.is_centered_on(tab, ".sides text:nth-of-type({at + 1})", patch)
+  }
 }
 
 test "Six more changes the offspring and keeps the quilt" {

@@ -50,6 +50,9 @@ test "a tall quilt and its corner print at the scales that they state, on both r
   pixels_a_mm = 96.0 / 25.4
   mark = pixels_a_mm * (if is_metric { 1.0 } else { 25.4 / 8.0 }) / F64(reduction)
   boxes = tab.bounding_boxes(css(".scale-plan .seam"))
+  plan = tab.bounding_box(css(".scale-plan svg"))
+  expect boxes.all(it => plan.y <= it.y and it.y + it.height <= plan.y + plan.height)
+  expect boxes.all(it => 0.0 <= it.x and it.x + it.width <= 703.0)
   for at, piece in pieces {
     expect (boxes[at].x - boxes[0].x - F64(piece.left - pieces[0].left) * mark).abs() < 0.1
     expect (boxes[at].y - boxes[0].y - F64(piece.top - pieces[0].top) * mark).abs() < 0.1

@@ -45,6 +45,11 @@ pub fn Drawn.surrounds(self, inner: Drawn, margin: F64) -> Bool {
     and is_near(@height - 2.0 * margin, inner.height)
 }
 
+pub fn is_centered_on(tab: BrowserTab, label: Str, drawn: Drawn) -> Bool {
+  is_near(number_at(tab, label, "x"), drawn.left + drawn.width / 2.0)
+    and is_near(number_at(tab, label, "y"), drawn.top + drawn.height / 2.0)
+}
+
 // Whether these are squares that don't overlap, and have the area of the rectangle around them.
 pub fn fill_a_rectangle(drawn: [Drawn]) -> Bool {
   width = span(drawn.flat_map(it => [it.left, it.left + it.width]))

@@ -95,7 +95,7 @@ test "the sewing order unwinds both of the first quilt's spirals" {
 
 test "a bred quilt's size and cutting list are those of its picture" {
   set_time_limit(240s)
-  Bred { tab, is_metric, pieces: wanted, .. } = bred.each_pattern()
+  Bred { tab, is_metric, allowance, pieces: wanted, .. } = bred.each_pattern()
   ordered = wanted.sorted_by(it => it.letter[..])
   expect listed(tab, 1) == ordered.map(it => it.letter).join(", ")
   expect listed(tab, 2) == ordered.map(it => bred.titles[it.slot]).join(", ")
@@ -109,4 +109,13 @@ test "a bred quilt's size and cutting list are those of its picture" {
   (width, some(height)) = size.cut_text(" × ") else panic("a size has two lengths")
   expect wanted.map(it => it.left + it.side).max() == marks_in(width + unit)
   expect wanted.map(it => it.top + it.side).max() == marks_in(height)
+
+  (said, inset) = if is_metric { ("0.7 cm", "7") } else { ("⅜ in", "9.525") }
+  expect marks_in(said) == allowance and tab.has_text(css(".corner"), "allowance of {said} on")
+  expect tab.attribute(css(".corner .seam"), "d") == "M44 {inset}H{inset}V24"
+}
+
+test "a tall quilt's unit is set by its height" {
+  tab = bred.largest_pattern(true).tab
+  expect tab.has_text(css(".unit"), "212 by 224 units, and each unit is 1 cm.")
 }

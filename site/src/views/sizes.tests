@@ -27,6 +27,13 @@ test "a quilt that's made too small says so, and offers the size that would do" 
   expect tab.texts(css(".stage .size")) == ["33 × 32 in"] and not tab.is_visible(css(".too-fine"))
 }
 
+test "a size that's just enough is the one offered" {
+  tab = open_tab("/")
+  tab.type("Longest side, at most", "64 in")
+  tab.type("Smallest piece you'll sew", "2 in")
+  expect tab.texts(css(".too-fine button")) == ["Allow 66 in"]
+}
+
 test "when nothing can be sewn, the page says what to change" {
   tab = open_tab("/")
   tab.type("Smallest piece you'll sew", "6 in")

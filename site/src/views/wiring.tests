@@ -30,3 +30,18 @@ test "a junction's bar lies along its seam" {
   expect is_near(number_at(tab, bar, "x1"), ten.left + 5.0)
   expect is_near(number_at(tab, bar, "x2"), one.left + one.width - 5.0)
 }
+
+test "a bred quilt has a wire down the middle of each square, and level bars" {
+  tab = open_tab("/")
+  tab.click("Choose offspring 6")
+  tab.click("Circuit")
+  for at, patch in reading.patches(tab, ".stage") {
+    expect tab.attribute(css(".wire:nth-of-type({2 * at + 1})"), "d")
+      == "M{patch.left + patch.width / 2.0} {patch.top}v{patch.height}"
+  }
+
+  for number in 1..=tab.count(css(".junctions li")) {
+    bar = ".bar:nth-of-type({number})"
+    expect number_at(tab, bar, "y1") == number_at(tab, bar, "y2")
+  }
+}
