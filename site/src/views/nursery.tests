@@ -38,10 +38,10 @@ test "the offspring that's picked becomes the quilt, even by a double click" {
 
 test "each square of a picked quilt is labeled with its side" {
   tab = open_tab("/")
-  tab.click("Choose offspring 6")
+  tab.click("Choose offspring 2")
   sides = tab.texts(css(".sides text")).map(it => it.to_float() else panic("it isn't a number"))
   drawn = patches(tab, ".stage")
-  expect sides.size == drawn.size
+  expect sides.size == drawn.size and sides.has(60.0)
   for at, patch in drawn {
     expect is_near(patch.width * sides[0], drawn[0].width * sides[at])
     expect reading.is_centered_on(tab, ".sides text:nth-of-type({at + 1})", patch)
