@@ -1,3 +1,4 @@
+import ./network { Wire }
 import ./samples { nine_squares, wandered }
 
 test "neighbors never match after a shuffle, or in the offspring of one" (seed: u32) {
@@ -22,6 +23,14 @@ test "an offspring's square only loses its wire's fabric to a neighbor" (seed: u
       .filter(it => it == at or squares[it].touches(squares[at]))
     expect nearby.any(it => child.slots[it] == parent.slots[was_at])
   }
+}
+
+test "a square that's added at the side leaves the others their fabrics" {
+  var wider = network.founder
+  wider.battery.right = 6
+  wider.wires.push(Wire { id: 10, top: 0, bottom: 5, left: 6, right: 0 })
+  parent = Quilt(nine_squares())
+  expect parent.dress(samples.grown(wider)).slots[..9] == parent.slots
 }
 
 test "a quilt of two fabrics has offspring of those two" (seed: u32) {
