@@ -25,6 +25,22 @@ test "an offspring's square only loses its wire's fabric to a neighbor" (seed: u
   }
 }
 
+test "a square only takes a neighbor's fabric if it's its own too, or none is free" (seed: u32) {
+  parent = Quilt(wandered(nine_squares(), seed, 20)).shuffled(seed)
+  child = parent.dress(wandered(parent.layout, seed, 4))
+  squares = child.layout.tiling.squares
+  inherited = child.layout.network.wires.map(wire => parent.slot_of_wire(wire.id))
+  for at, slot in child.slots {
+    if inherited[at] == slot { continue }
+    neighbors =
+      List.filled_by(squares.size, it => it).filter(it => squares[it].touches(squares[at]))
+    free = all_slots.filter(
+      choice => neighbors.all(it => inherited[it] != choice and child.slots[it] != choice)
+    )
+    expect free.has(slot) or free.is_empty()
+  }
+}
+
 test "a square that's added at the side leaves the others their fabrics" {
   var wider = network.founder
   wider.battery.right = 6
