@@ -72,19 +72,22 @@ fn Quilt.has_matching_neighbors(self) -> Bool {
 }
 
 // Goes from the largest square down. No more than five of a square's neighbors can come before it,
-// so six fabrics are enough to keep it from matching any.
+// so six fabrics are enough to keep it from matching any. A square that can't have the fabric that
+// it prefers leaves its neighbors theirs, if it can.
 fn deal(squares: [Square], choices: [Slot], preferred: [Slot?]) -> List<Slot> {
   claim result.size == squares.size
   claim every slot in result { choices.has(slot) }
 
   var slots = List.filled(squares.size, choices[0]), done = List<Int>()
-  for at in square.largest_first(squares) {
-    neighbors = done.filter(other => squares[other].touches(squares[at]))
-    wanted: Slot? = if at < preferred.size { preferred[at] } else { none }
+  order = square.largest_first(squares)
+  wanted = List.filled_by(squares.size, at => preferred.get(at) else none)
+  for at in order {
+    neighbors = order.filter(other => squares[other].touches(squares[at]))
     best = choices.min_by(
       slot => (
-        neighbors.count(other => slots[other] == slot),
-        wanted != slot,
+        neighbors.count(other => done.has(other) and slots[other] == slot),
+        wanted[at] != slot,
+        neighbors.count(other => wanted[other] == slot),
         done.count(other => slots[other] == slot),
       )
     )
