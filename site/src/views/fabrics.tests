@@ -1,4 +1,4 @@
-import test_tabs { BrowserTab, css, open_tab }
+import test_tabs { BrowserTab, css, open_tab, wait }
 import ./reading
 
 with test_tabs
@@ -64,6 +64,39 @@ test "fabrics of your own can be brought back after a collection replaces them" 
   expect tab.value("Name of fabric 1") == "Deep vat"
   tab.click("Bring them back")
   expect tab.value("Name of fabric 1") == "Curtain"
+}
+
+test "your own fabrics can be brought back after a long look at the collections" {
+  tab = open_fabrics()
+  tab.type("Name of fabric 1", "Curtain")
+  for name in ["Indigo", "Amish", "Orchard"] {
+    tab.click(name)
+    wait(5s)
+  }
+
+  tab.click("Bring them back")
+  expect tab.value("Name of fabric 1") == "Curtain"
+}
+
+test "bringing fabrics back doesn't lose those that were named since" {
+  tab = open_fabrics()
+  tab.type("Name of fabric 1", "Curtain")
+  tab.click("Indigo")
+  tab.type("Name of fabric 1", "Apron")
+  for name in ["Curtain", "Apron"] {
+    tab.click("Bring them back")
+    expect tab.value("Name of fabric 1") == name
+  }
+}
+
+test "the browser asks before leaving, just while there are fabrics to bring back" {
+  tab = open_fabrics()
+  tab.type("Name of fabric 1", "Curtain")
+  tab.click("Indigo")
+  answer = each("Amish", "Bring them back", "Dismiss")
+  tab.click(answer)
+  tab.reload()
+  expect tab.browser_messages().has("Leave site?") == (answer == "Amish")
 }
 
 test "the offspring of a quilt in one fabric are in that fabric too" {
