@@ -1,3 +1,4 @@
+import random
 import test_tabs { BrowserTab, css, open_tab, wait }
 import ./reading
 
@@ -97,6 +98,46 @@ test "the browser asks before leaving, just while there are fabrics to bring bac
   tab.click(answer)
   tab.reload()
   expect tab.browser_messages().has("Leave site?") == (answer == "Amish")
+}
+
+fn names(tab: BrowserTab) -> Text {
+  List.filled_by(6, at => tab.value("Name of fabric {at + 1}")).join(", ")
+}
+
+// Answers the oldest offer, if there is one.
+fn bring_back(tab: BrowserTab) {
+  offer = css(".toast:last-child button", text: "Bring them back")
+  if tab.is_visible(offer) { tab.click(offer) }
+}
+
+test "whatever two tabs do, every set of fabrics that was named can be had again" {
+  set_time_limit(120s)
+  var rng = random.new(each(0..4)), made = List<Text>()
+  tabs = [open_fabrics(), open_fabrics()]
+  for step in 0..20 {
+    tab = tabs[rng.below(2)]
+    match rng.below(6) {
+      0 | 1 => {
+        edited = names(tab)
+        made.retain(it => it != edited)
+        tab.type("Name of fabric {rng.between(1, 6)}", "Scrap {step}")
+        made.push(names(tab))
+      }
+      2 | 3 => tab.click(Collection.all[rng.below(4)].label)
+      4 => bring_back(tab)
+      else => wait(1m)
+    }
+  }
+
+  for tab in tabs {
+    for _ in 0..=tab.count(css(".toast")) {
+      shown = names(tab)
+      made.retain(it => it != shown)
+      bring_back(tab)
+    }
+  }
+
+  expect made == []
 }
 
 test "the offspring of a quilt in one fabric are in that fabric too" {
