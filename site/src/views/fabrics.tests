@@ -171,6 +171,14 @@ test "saved fabrics that can't be read give way to the first six, and the paint 
   expect tab.value("Name of fabric 1") == "Madder" and tab.value("Name of fabric 6") == "Apron"
 }
 
+test "a damaged fabric doesn't take the other five with it" {
+  tab = open_fabrics()
+  tab.click("Amish")
+  _ = reading.damage(tab, "fabrics", "#12707a", "#12707")
+  tab.click("Fabrics")
+  expect names(tab) == "Plum, Midnight, Cranberry, Coal, Cornflower, Moss"
+}
+
 test "two tabs can each change a fabric, without losing the other's" {
   (tab, other) = (open_fabrics(), open_fabrics())
   tab.type("Name of fabric 1", "Apron")

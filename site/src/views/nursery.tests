@@ -100,6 +100,14 @@ test "a saved quilt that doesn't grow gives way to the first one" {
   expect tab.texts(css(".stage .size")) == ["66 × 64 in"] and tab.count(css(".litter li")) == 6
 }
 
+test "a damaged seed doesn't take the quilt with it" {
+  tab = open_tab("/")
+  tab.click("Choose offspring 6")
+  picked = patches(tab, ".stage")
+  _ = reading.damage(tab, "bench", `"seed"`, `"sead"`)
+  expect patches(tab, ".stage") == picked and tab.count(css(".litter li")) == 6
+}
+
 test "saved wishes that can't be read are forgotten" {
   tab = open_tab("/")
   first = captions(tab)
