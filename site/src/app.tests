@@ -1,4 +1,6 @@
-import test_tabs { css, open_tab }
+import random
+import test_tabs { BrowserTab, css, open_tab }
+import ./views/reading
 
 with test_tabs
 
@@ -21,4 +23,43 @@ test "every step fits a phone" {
 test "pressing things at random never breaks the page" {
   set_time_limit(120s)
   open_tab("/").run_random_steps(150)
+}
+
+// What a quilter has made, as the next visit shows it: each favorite, the quilt and each fabric.
+fn handiwork(tab: BrowserTab) -> List<Text> {
+  tab.reload()
+  tab.click("Fabrics")
+  shelved = List.filled_by(tab.count(css(".shelf li")), at => ".shelf li:nth-child({at + 1})")
+  quilts = (shelved + [".stage"]).map(
+    place => reading.patches(tab, place).map(it => "{it.width} {it.fill}").join(", ")
+  )
+  quilts + List.filled_by(6, at => tab.value("Name of fabric {at + 1}"))
+}
+
+test "a damaged field in any save costs at most the one thing that it's part of" {
+  set_time_limit(240s)
+  tab = open_tab("/")
+  tab.type("Seam allowance", "½ in")
+  presses = [
+    "More", "Keep offspring 1", "Keep offspring 2", "Choose offspring 3", "Fabrics", "Amish",
+  ]
+  for button in presses { tab.click(button) }
+  made = handiwork(tab)
+
+  var rng = random.new(1)
+  for (key, most) in [
+    ("fabrics", 1), ("bench", 1), ("favorites", 1), ("sizing", 0), ("wishes", 0),
+  ] {
+    sound = tab.stored(:local, key) else panic("each of these has been saved")
+    name_ends = List.filled_by(sound.size, at => at).filter(at => sound[at..].starts_with(`":`))
+    for at in rng.sample(name_ends, 3) {
+      tab.store(:local, key, "{sound[..at]}?{sound[at..]}")
+      left = handiwork(tab)
+      expect made.count(it => not left.has(it)) <= most
+    }
+
+    tab.store(:local, key, sound)
+  }
+
+  expect handiwork(tab) == made and made.size == 9
 }
