@@ -23,6 +23,26 @@ pub data Fabric is Json { name: Text, color: Color, print: Print }
 
 pub type Stash = [Fabric; count]
 
+pub const first_stash = Collection.hearth.fabrics()
+
+// A damaged fabric starts again, and the others stay. Trying the whole stash first keeps it a saved
+// type.
+pub fn read_stash(saved: Str) -> Stash? {
+  json.decode_saved<Stash>(saved) catch _ { return salvage(saved) }
+}
+
+fn salvage(saved: Str) -> Stash? {
+  parsed = json.parse(saved) catch _ { return none }
+  if parsed.root().as_list() is none { return none }
+
+  var stash = first_stash
+  for slot in 0..count {
+    if json.try_decode<Fabric>(parsed.root().item(slot).json()) is some(kept) { stash[slot] = kept }
+  }
+
+  stash
+}
+
 // The number tells fabrics apart on a black and white printout, and when names are blank or alike.
 pub fn title(stash: Stash, slot: Slot) -> Text {
   name = stash[slot].name.trim()

@@ -14,7 +14,9 @@ data Bench is Json { design: Design, seed: Int }
 const first_bench = Bench { design: Design(first_quilt), seed: 1 }
 
 var history = History<Bench>.new(max_steps: 200)
-live saved = storage.slot("bench", first_bench, on.outside_change: @history.clear())
+
+live saved =
+  storage.slot("bench", first_bench, from_text: read_bench, on.outside_change: @history.clear())
 
 pub live current = @saved.value.design.quilt() else first_quilt
 pub live can_go_back = @history.can_undo()
@@ -59,3 +61,14 @@ fn step_to(next: Bench) {
 }
 
 fn new_seed() -> Int { Random.below(1_000_000_000) }
+
+// A damaged seed doesn't take the quilt with it. Trying the whole bench first keeps it a saved
+// type.
+fn read_bench(text: Str) -> Bench? {
+  json.decode_saved<Bench>(text) catch _ { return salvage(text) }
+}
+
+fn salvage(text: Str) -> Bench? {
+  parsed = json.parse(text) catch _ { return none }
+  Bench { ..first_bench, design: try json.try_decode<Design>(parsed.root().at("design").json()) }
+}

@@ -2,9 +2,9 @@
 import router
 import storage
 import widgets/toasts
-import ../rules/fabric { Collection, Fabric, Slot }
+import ../rules/fabric { Collection, Fabric, Slot, first_stash, read_stash }
 
-live saved = storage.slot("fabrics", Collection.hearth.fabrics())
+live saved = storage.slot("fabrics", first_stash, from_text: read_stash)
 
 pub live fabrics = @saved.value
 pub var brush: Slot = 0

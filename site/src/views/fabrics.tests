@@ -149,26 +149,33 @@ test "the offspring of a quilt in one fabric are in that fabric too" {
   expect Set.of(fills).keys() == ["url(#fabric-3)"]
 }
 
-test "saved fabrics that can't be read give way to the first six, and the paint stays" {
+test "just the saved fabrics that can't be read start again, and the paint stays" {
   set_time_limit(120s)
   tab = open_fabrics()
   tab.click("Amish")
   tab.click(css(".target:nth-child(3)"))
-  (part, replacement) = each(
-    (`#5d2a5c`, `url(#puff)`),
-    (`"print":"solid"}]`, `"print":"paisley"}]`),
-    (`,{"name":"Moss","color":"#8a9a3c","print":"solid"}`, ""),
-    (`]`, `,{"name":"Seventh","color":"#000000","print":"solid"}]`),
-    (`"Plum"`, `null`),
-    (`]`, ""),
+  (part, replacement, reset) = each(
+    (`#5d2a5c`, `url(#puff)`, "1"),
+    (`"print":"solid"}]`, `"print":"paisley"}]`, "6"),
+    (`,{"name":"Moss","color":"#8a9a3c","print":"solid"}`, "", "6"),
+    (`]`, `,{"name":"Seventh","color":"#000000","print":"solid"}]`, ""),
+    (`"Plum"`, `null`, "1"),
+    (`]`, "", "123456"),
   )
+  var left = List.filled_by(6, at => {
+    collection: Collection = if reset.contains("{at + 1}") { :hearth } else { :amish }
+    collection.fabrics()[at].name
+  })
+
   _ = reading.damage(tab, "fabrics", part, replacement)
   tab.click("Fabrics")
-  expect tab.attribute("Hearth", "aria-pressed") == "true" and slots(tab) == "010521304"
+  expect names(tab) == left.join(", ") and slots(tab) == "010521304"
+  expect tab.attribute("Hearth", "aria-pressed") == "{reset.size == 6}"
   tab.type("Name of fabric 6", "Apron")
   tab.reload()
   tab.click("Fabrics")
-  expect tab.value("Name of fabric 1") == "Madder" and tab.value("Name of fabric 6") == "Apron"
+  left[5] = "Apron"
+  expect names(tab) == left.join(", ")
 }
 
 test "a damaged fabric doesn't take the other five with it" {
