@@ -41,6 +41,15 @@ pub fn twenty_four_squares() -> Layout {
   ]))
 }
 
+// 106 by 100, with sides from 57 down to 4.
+pub fn thirteen_squares() -> Layout {
+  grown(network_of([
+    (5, 0, 0, 5), (0, 2, 0, 2), (2, 5, 0, 1), (2, 7, 1, 3), (7, 5, 1, 7), (0, 1, 2, 5),
+    (1, 6, 2, 3), (1, 3, 6, 5), (7, 3, 7, 6), (3, 5, 4, 5), (1, 4, 3, 6), (6, 2, 2, 3),
+    (4, 7, 3, 6), (3, 5, 7, 4),
+  ]))
+}
+
 // A layout that's `steps` random mutations away from `start`.
 pub fn wandered(take start: Layout, seed: Int, steps: Int) -> Layout {
   var rng = random.new(seed)

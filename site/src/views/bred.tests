@@ -3,8 +3,10 @@
 import json
 import test_tabs { BrowserTab, css, open_tab }
 import ../rules/design { Design }
+import ../rules/layout { Layout }
 import ../rules/quilt { Quilt }
 import ../rules/samples
+import ../rules/sizing { Sizing }
 import ../rules/tape { digits, marks_in }
 import ./reading { Drawn }
 
@@ -28,6 +30,18 @@ pub fn each_pattern() -> Bred {
 
 pub fn largest_pattern(is_metric: Bool) -> Bred { open_pattern(:largest, is_metric) }
 
+pub fn pattern_of(grown: Layout, sizes: Sizing) -> BrowserTab {
+  tab = open_tab("/")
+  tab.store(:local, "sizing", json.encode(sizes))
+  take_up(tab, grown)
+  tab.click("Pattern")
+  tab
+}
+
+fn take_up(tab: BrowserTab, grown: Layout) {
+  tab.store(:local, "bench", `{"seed":1,"design":` + json.encode(Design(Quilt(grown))) + `}`)
+}
+
 fn open_pattern(origin: Origin, is_metric: Bool) -> Bred {
   tab = open_tab("/")
   (longest, seam) = if is_metric { ("235 cm", "0.7 cm") } else { ("102 in", "⅜ in") }
@@ -39,10 +53,7 @@ fn open_pattern(origin: Origin, is_metric: Bool) -> Bred {
       tab.click(wish)
       for _ in 0..times { tab.click("Choose offspring 2") }
     }
-    :largest => {
-      saved = json.encode(Design(Quilt(samples.twenty_four_squares())))
-      tab.store(:local, "bench", `{"seed":1,"design":` + saved + `}`)
-    }
+    :largest => take_up(tab, samples.twenty_four_squares())
   }
 
   // The picture's longer side is 1000, and each square is labeled with its side in units.

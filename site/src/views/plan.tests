@@ -1,4 +1,6 @@
 import test_tabs { css }
+import ../rules/samples
+import ../rules/sizing { Sizing }
 import ../rules/tape { marks_in }
 import ./bred { Bred }
 import ./reading { is_near, rect_at }
@@ -59,4 +61,16 @@ test "a tall quilt and its corner print at the scales that they state, on both r
   }
 
   expect (tab.bounding_box(css(".corner rect")).width - 44.0 * pixels_a_mm).abs() < 0.1
+}
+
+test "a cushion's wide allowances are on the paper, and clear of the caption" {
+  set_time_limit(120s)
+  cushion = Sizing { ruler: :inches, longest: 128, smallest: 4, allowance: 5 }
+  tab = bred.pattern_of(samples.thirteen_squares(), cushion)
+  tab.resize(703, 1000)
+  tab.set_printing(true)
+  (sheet, plan) = (tab.bounding_box(css(".pattern")), tab.bounding_box(css(".scale-plan svg")))
+  edges = tab.bounding_boxes(css(".scale-plan .cut-edge"))
+  expect edges.count(it => sheet.x <= it.x and it.x + it.width <= sheet.x + sheet.width) == 13
+  expect edges.all(it => plan.y <= it.y and it.y + it.height <= plan.y + plan.height)
 }
