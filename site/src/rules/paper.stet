@@ -5,16 +5,18 @@ import ./tiling { Tiling }
 // This fits between the margins of both A4 and Letter paper.
 const most_microns = 170_000
 
-// The plan's scale is 1:`reduction`, and on paper its longer side measures `microns`.
+// The plan's scale is 1:`reduction`, and on paper the finished quilt's longer side measures
+// `microns`.
 pub data PlanSize { reduction: Int, microns: Int }
 
 pub fn plan_size(tiling: Tiling, sizing: Sizing) -> PlanSize {
   require sizing.scale(tiling) >= 1
 
-  // The scale is true to a micron, and it's the largest that keeps the plan within 170 mm.
-  spec real = finished_microns(tiling, sizing)
+  // The scale is true to a micron, and it's the largest that keeps the cut edges within 170 mm.
+  spec real = in_microns(max(tiling.width, tiling.height) * sizing.scale(tiling), sizing)
+  spec drawn = real + 2 * in_microns(sizing.allowance, sizing)
   claim result.reduction >= 1 and result.microns == real / result.reduction
-  claim 170_000 * (result.reduction - 1) < real <= 170_000 * result.reduction
+  claim 170_000 * (result.reduction - 1) < drawn <= 170_000 * result.reduction
 
   marks = max(tiling.width, tiling.height) * sizing.scale(tiling)
   full_size = marks * sizing.ruler.microns_per_mark
@@ -22,8 +24,7 @@ pub fn plan_size(tiling: Tiling, sizing: Sizing) -> PlanSize {
   PlanSize { reduction, microns: full_size / reduction }
 }
 
-// The finished quilt's longer side. This goes by the inch's definition, and not the ruler's table.
-spec fn finished_microns(tiling: Tiling, sizing: Sizing) -> Int {
-  marks = max(tiling.width, tiling.height) * sizing.scale(tiling)
+// This goes by the inch's definition, and not the ruler's table.
+spec fn in_microns(marks: Int, sizing: Sizing) -> Int {
   if sizing.ruler == :inches { marks * 25_400 / 8 } else { marks * 1000 }
 }
