@@ -20,7 +20,8 @@ pub fn plan_size(tiling: Tiling, sizing: Sizing) -> PlanSize {
 
   marks = max(tiling.width, tiling.height) * sizing.scale(tiling)
   full_size = marks * sizing.ruler.microns_per_mark
-  reduction = full_size.ceil_div(most_microns)
+  allowances = 2 * sizing.allowance * sizing.ruler.microns_per_mark
+  reduction = (full_size + allowances).ceil_div(most_microns)
   PlanSize { reduction, microns: full_size / reduction }
 }
 

@@ -10,13 +10,15 @@ pub view ScalePlan(tiling: Tiling, pieces: [Piece], sizing: Sizing) {
   live marks = max(tiling.width, tiling.height) * sizing.scale(tiling)
   live on_paper = paper.plan_size(tiling, sizing)
 
-  // The frame is 1000 units wide, and the drawing has a margin of 20 on each side.
-  live printed_mm = F64(@on_paper.microns) / 1000.0 * 1.04
+  // The frame is 1000 units wide, and the drawing goes 20 past the cut edges on each side.
   live allowance = F64(sizing.allowance) * 1000.0 / F64(@marks)
+  live margin = @allowance + 20.0
+  live width = 1000.0 + 2.0 * @margin
+  live printed_mm = F64(@on_paper.microns) / 1000.0 * @width / 1000.0
 
   <figure class="scale-plan">
     <svg
-      viewBox="-20 {@frame.top - 20.0} 1040 {@frame.height + 40.0}"
+      viewBox="{-@margin} {@frame.top - @margin} {@width} {@frame.height + 2.0 * @margin}"
       width="{@printed_mm.to_fixed(2)}mm"
       role="img"
       aria-label="The plan"
