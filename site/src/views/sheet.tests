@@ -1,3 +1,5 @@
+import colors
+import palette
 import test_tabs { BrowserTab, css, open_tab }
 import ../rules/tape { marks_in }
 import ./bred { Bred }
@@ -118,4 +120,18 @@ test "a bred quilt's size and cutting list are those of its picture" {
 test "a tall quilt's unit is set by its height" {
   tab = bred.largest_pattern(true).tab
   expect tab.has_text(css(".unit"), "212 by 224 units, and each unit is 1 cm.")
+}
+
+// How well the sheet's dark ink shows on this shape. Chromium's PDF viewer can ignore the opacity
+// of a patterned fill, so only the pattern's own color counts.
+fn contrast_on(tab: BrowserTab, shape: Str) -> F64 {
+  id = rect_at(tab, shape).fill.replace("url(", "").replace(")", "")
+  ground =
+    colors.parse(tab.attribute(css("{id} rect"), "fill") else "") else panic("it has no color")
+  palette.contrast(ground, colors.rgb(0x22, 0x1a, 0x17))
+}
+
+test "the letter on a piece of Midnight can be read on paper" {
+  tab = open_pattern()
+  expect contrast_on(tab, ".scale-plan .seam:nth-of-type(2)") >= 4.5
 }
