@@ -1,5 +1,6 @@
 import colors
 import palette
+import random
 import test_tabs { BrowserTab, css, open_tab }
 import ../rules/tape { marks_in }
 import ./bred { Bred }
@@ -134,4 +135,19 @@ fn contrast_on(tab: BrowserTab, shape: Str) -> F64 {
 test "the letter on a piece of Midnight can be read on paper" {
   tab = open_pattern()
   expect contrast_on(tab, ".scale-plan .seam:nth-of-type(2)") >= 4.5
+}
+
+test "both diagrams can be read on paper, whatever the fabrics' colors" {
+  var rng = random.new(each(0..3))
+  tab = open_tab("/")
+  tab.click("Fabrics")
+  for number in 1..=6 {
+    color = if number == 1 { 0 } else { rng.below(0x1000000) }
+    tab.type("Color of fabric {number}", "#{color.hex(6)}")
+  }
+
+  tab.click("Pattern")
+  on_bolts = List.filled_by(6, at => ".bolts li:nth-child({at + 1}) g:first-of-type > .cut-edge")
+  on_plan = List.filled_by(9, at => ".scale-plan .seam:nth-of-type({at + 1})")
+  for shape in on_bolts + on_plan { expect contrast_on(tab, shape) >= 4.5 }
 }
