@@ -8,5 +8,5 @@ svg { display: block; width: 100%; max-height: 180mm; margin-top: 0.25rem; overf
 text { fill: #221a17; font-weight: 700; text-anchor: middle; dominant-baseline: central; }
 
 .spare { fill: #f5f3f0; stroke: #c9c2ba; stroke-width: 2; }
-.cut-edge { fill-opacity: 0.45; stroke: #b8432f; stroke-width: 1.2; }
+.cut-edge { stroke: #b8432f; stroke-width: 1.2; }
 .seam { fill: none; stroke: #221a17; stroke-width: 2.4; }

@@ -45,7 +45,7 @@ view Bolt(needed: Yardage, sizing: Sizing) {
     for cut in needed.cuts key cut.piece.letter {
       patch = @frame.patch(cut.place)
       <g>
-        <PatchRect class="cut-edge" patch={patch} fill="url(#fabric-{needed.slot})"/>
+        <PatchRect class="cut-edge" patch={patch} fill="url(#pale-{needed.slot})"/>
         <PatchRect class="seam" patch={patch.inset(F64(sizing.allowance) * @zoom)}/>
         <text
           x={patch.center_x()}

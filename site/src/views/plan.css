@@ -2,7 +2,7 @@ figure { margin: 1rem 0 0; break-inside: avoid; }
 figcaption { margin: 0; color: var(--muted-foreground); }
 svg { display: block; flex: none; overflow: visible; }
 
-.seam { fill-opacity: 0.35; stroke: #221a17; stroke-width: 2.2; }
+.seam { stroke: #221a17; stroke-width: 2.2; }
 .cut-edge { fill: none; stroke: #b8432f; stroke-width: 0.7; }
 
 .label {

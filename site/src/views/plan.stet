@@ -24,11 +24,7 @@ pub view ScalePlan(tiling: Tiling, pieces: [Piece], sizing: Sizing) {
       aria-label="The plan"
     >
       for piece in pieces key piece.letter {
-        <PatchRect
-          class="seam"
-          patch={@frame.patch(piece.square)}
-          fill="url(#fabric-{piece.slot})"
-        />
+        <PatchRect class="seam" patch={@frame.patch(piece.square)} fill="url(#pale-{piece.slot})"/>
       }
       <g>
         for piece in pieces key piece.letter {

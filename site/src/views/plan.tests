@@ -16,7 +16,7 @@ test "a bred quilt's plan has each piece in its place, with its own label and cu
   mark = 1000.0 / F64(long)
   for at, piece in pieces {
     seam = seams[at]
-    expect seam.fill == "url(#fabric-{piece.slot})" and is_near(seam.width, F64(piece.side) * mark)
+    expect seam.fill == "url(#pale-{piece.slot})" and is_near(seam.width, F64(piece.side) * mark)
     expect is_near(seam.left - corner.left, F64(piece.left) * mark)
     expect is_near(seam.top - corner.top, F64(piece.top) * mark)
     edge = rect_at(tab, ".scale-plan .cut-edge:nth-of-type({at + 1})")

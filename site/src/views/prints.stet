@@ -1,7 +1,7 @@
 // The fabrics' prints, as SVG patterns that any drawing on the page can be filled with.
 import colors { Color }
 import palette
-import ../rules/fabric { Print, Slot, Stash }
+import ../rules/fabric { Fabric, Print, Slot, Stash }
 
 const white = colors.rgb(255, 252, 245)
 const black = colors.rgb(40, 28, 24)
@@ -27,19 +27,8 @@ pub view Prints(stash: Stash) {
   <svg class="definitions" aria-hidden="true">
     <defs>
       for slot, cloth in stash key slot {
-        (path, thickness) = motif(cloth.print)
-        ink = ink_on(cloth.color)
-        <pattern id="fabric-{slot}" width="40" height="40" patternUnits="userSpaceOnUse">
-          <rect x="-1" y="-1" width="42" height="42" fill="{cloth.color}"/>
-          <path
-            d={path}
-            fill="none"
-            stroke="{ink}"
-            stroke-width={thickness}
-            stroke-linecap="round"
-            stroke-opacity={if ink == white { 0.34 } else { 0.15 }}
-          />
-        </pattern>
+        <Tile slot={slot} cloth={cloth} is_pale={false}/>
+        <Tile slot={slot} cloth={cloth} is_pale={true}/>
       }
       <radialGradient id="puff" cx="0.44" cy="0.42" r="0.8">
         <stop offset="0" stop-color="white" stop-opacity="0.1"/>
@@ -49,6 +38,37 @@ pub view Prints(stash: Stash) {
     </defs>
   </svg>
 }
+
+// The printed diagrams have dark ink over pale tiles. They can't use `fill-opacity` for that,
+// because Chromium's PDF viewer can ignore it on a pattern.
+view Tile(slot: Slot, cloth: Fabric, is_pale: Bool) {
+  (path, thickness) = motif(cloth.print)
+  ground = if is_pale { pale(cloth.color) } else { cloth.color }
+  ink = ink_on(cloth.color)
+
+  <pattern
+    id="{if is_pale { "pale" } else { "fabric" }}-{slot}"
+    width="40"
+    height="40"
+    patternUnits="userSpaceOnUse"
+  >
+    <rect x="-1" y="-1" width="42" height="42" fill="{ground}"/>
+    <path
+      d={path}
+      fill="none"
+      stroke="{if is_pale { pale(ink) } else { ink }}"
+      stroke-width={thickness}
+      stroke-linecap="round"
+      stroke-opacity={if ink == white { 0.34 } else { 0.15 }}
+    />
+  </pattern>
+}
+
+fn pale(color: Color) -> Color {
+  colors.rgb(lighter(color.red()), lighter(color.green()), lighter(color.blue()))
+}
+
+fn lighter(channel: u8) -> u8 { 170 + channel / 3 }
 
 pub view Swatch(slot: Slot, ...svg) {
   <svg aria-hidden="true" width="20" height="20" ...>

@@ -48,7 +48,8 @@ test "the plan labels each piece, and draws its cut edge an allowance outside it
   expect tab.texts(css(".scale-plan text"))[..9]
     == ["A", "cut 36½", "#1", "B", "cut 30½", "#2", "G", "cut 14½", "#3"]
   seams = List.filled_by(9, at => rect_at(tab, ".scale-plan .seam:nth-of-type({at + 1})"))
-  expect reading.fill_a_rectangle(seams) and seams[2].fill == "url(#fabric-2)"
+  expect reading.fill_a_rectangle(seams) and seams[2].fill == "url(#pale-2)"
+  expect tab.attribute(css("#pale-2 rect"), "fill") == "#f4e0bdff"
 
   inch = 1000.0 / 66.0
   edge = rect_at(tab, ".scale-plan .cut-edge:nth-of-type(2)")
