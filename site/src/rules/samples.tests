@@ -41,6 +41,15 @@ pub fn twenty_four_squares() -> Layout {
   ]))
 }
 
+// 128 by 177, with two squares of 1, one on top of the other.
+pub fn twin_specks() -> Layout {
+  grown(network_of([
+    (0, 1, 2, 5), (0, 2, 0, 2), (0, 5, 5, 0), (3, 1, 4, 2), (4, 1, 5, 4), (2, 5, 0, 1),
+    (2, 3, 1, 2), (5, 6, 3, 1), (6, 4, 3, 6), (5, 4, 5, 3), (6, 3, 6, 1), (3, 7, 6, 4),
+    (7, 4, 6, 4),
+  ]))
+}
+
 // 106 by 100, with sides from 57 down to 4.
 pub fn thirteen_squares() -> Layout {
   grown(network_of([
