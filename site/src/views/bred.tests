@@ -3,7 +3,6 @@
 import json
 import test_tabs { BrowserTab, css, open_tab }
 import ../rules/design { Design }
-import ../rules/layout { Layout }
 import ../rules/quilt { Quilt }
 import ../rules/samples
 import ../rules/sizing { Sizing }
@@ -30,16 +29,16 @@ pub fn each_pattern() -> Bred {
 
 pub fn largest_pattern(is_metric: Bool) -> Bred { open_pattern(:largest, is_metric) }
 
-pub fn pattern_of(grown: Layout, sizes: Sizing) -> BrowserTab {
+pub fn pattern_of(shown: Quilt, sizes: Sizing) -> BrowserTab {
   tab = open_tab("/")
   tab.store(:local, "sizing", json.encode(sizes))
-  take_up(tab, grown)
+  take_up(tab, shown)
   tab.click("Pattern")
   tab
 }
 
-fn take_up(tab: BrowserTab, grown: Layout) {
-  tab.store(:local, "bench", `{"seed":1,"design":` + json.encode(Design(Quilt(grown))) + `}`)
+fn take_up(tab: BrowserTab, shown: Quilt) {
+  tab.store(:local, "bench", `{"seed":1,"design":` + json.encode(Design(shown)) + `}`)
 }
 
 fn open_pattern(origin: Origin, is_metric: Bool) -> Bred {
@@ -53,7 +52,7 @@ fn open_pattern(origin: Origin, is_metric: Bool) -> Bred {
       tab.click(wish)
       for _ in 0..times { tab.click("Choose offspring 2") }
     }
-    :largest => take_up(tab, samples.twenty_four_squares())
+    :largest => take_up(tab, Quilt(samples.twenty_four_squares()))
   }
 
   // The picture's longer side is 1000, and each square is labeled with its side in units.

@@ -1,7 +1,9 @@
-import test_tabs { css }
+import test_tabs { BrowserTab, css }
+import ../rules/quilt { Quilt }
 import ../rules/samples
 import ../rules/sizing { Sizing }
 import ./bred
+import ./reading { Drawn, is_near, number_at, rect_at }
 
 with test_tabs
 
@@ -9,7 +11,81 @@ const king_size = Sizing { ruler: :inches, longest: 864, smallest: 4, allowance:
 
 test "two half-inch pieces of a king-size quilt don't have their letters on top of each other" {
   set_time_limit(120s)
-  tab = bred.pattern_of(samples.twin_specks(), king_size)
+  tab = bred.pattern_of(Quilt(samples.twin_specks()), king_size)
   k = tab.bounding_box(css(".scale-plan text", text: "K"))
   expect not k.overlaps(tab.bounding_box(css(".scale-plan text", text: "L")))
+}
+
+// A quilt in one fabric that has several pieces of under an inch and a half.
+fn fine_quilt(seed: Int) -> Quilt {
+  for attempt in 0..1000 {
+    grown = samples.wandered(samples.twin_specks(), seed * 1000 + attempt, 3)
+    tiling = grown.tiling
+    if king_size.can_sew(tiling)
+        and tiling.squares.count(it => it.side * king_size.scale(tiling) < 12) >= 2 {
+      return Quilt.of(grown, List.filled(tiling.squares.size, 0)) else panic("each has a fabric")
+    }
+  }
+
+  panic("such quilts are common")
+}
+
+fn numbers_in(tab: BrowserTab, selector: Str, attribute: Str) -> List<F64> {
+  written =
+    (tab.attribute(css(selector), attribute) else "").replace("translate(", "").replace(")", "")
+  written.words().list().map(it => it.to_float() else panic("it isn't a number"))
+}
+
+fn around(x: F64, y: F64, side: F64) -> Drawn {
+  Drawn { left: x - side / 2.0, top: y - side / 2.0, width: side, height: side, fill: "" }
+}
+
+fn is_within(inner: Drawn, outer: Drawn) -> Bool {
+  is_near(inner.shared_area(outer), inner.width * inner.height)
+}
+
+fn has_line(tab: BrowserTab, svg: Str, piece: Drawn, letter: Drawn) -> Bool {
+  lines = List.filled_by(tab.count(css("{svg} line")), at => "{svg} line:nth-of-type({at + 1})")
+  lines.any(line => {
+    ends = ["x1", "y1", "x2", "y2"].map(name => number_at(tab, line, name))
+    is_near(ends[0], piece.left + piece.width / 2.0)
+      and is_near(ends[1], piece.top + piece.width / 2.0)
+      and around(ends[2], ends[3], 1.0).shared_area(letter) > 0.0
+  })
+}
+
+fn expect_readable(tab: BrowserTab, svg: Str, pieces: [Drawn], letters: [Drawn]) {
+  [left, top, width, height] = numbers_in(tab, svg, "viewBox") else panic("a box has four numbers")
+  for at, letter in letters {
+    expect letters.count(other => other.shared_area(letter) > 0.001) == 1
+    expect is_within(letter, Drawn { left, top, width, height, fill: "" })
+    expect is_within(letter, pieces[at]) != has_line(tab, svg, pieces[at], letter)
+  }
+}
+
+test "on both diagrams, each letter is clear of the rest, and in its piece or joined to it" {
+  set_time_limit(240s)
+  shown = fine_quilt(each(0..6))
+  (tab, count) = (bred.pattern_of(shown, king_size), shown.slots.size)
+
+  cuts = List.filled_by(count, at => rect_at(tab, ".bolts g:nth-of-type({at + 1}) .cut-edge"))
+  on_cuts = List.filled_by(count, at => {
+    letter = ".bolts g:nth-of-type({at + 1}) text"
+    around(
+      number_at(tab, letter, "x"),
+      number_at(tab, letter, "y"),
+      number_at(tab, letter, "font-size"),
+    )
+  })
+
+  expect_readable(tab, ".bolts svg", cuts, on_cuts)
+
+  seams = List.filled_by(count, at => rect_at(tab, ".scale-plan .seam:nth-of-type({at + 1})"))
+  on_seams = List.filled_by(count, at => {
+    label = ".scale-plan .label:nth-of-type({at + 2})"
+    middle = numbers_in(tab, label, "transform")
+    around(middle[0], middle[1], number_at(tab, "{label} text:first-of-type", "font-size"))
+  })
+
+  expect_readable(tab, ".scale-plan svg", seams, on_seams)
 }

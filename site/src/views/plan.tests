@@ -1,4 +1,5 @@
 import test_tabs { css }
+import ../rules/quilt { Quilt }
 import ../rules/samples
 import ../rules/sizing { Sizing }
 import ../rules/tape { marks_in }
@@ -66,7 +67,7 @@ test "a tall quilt and its corner print at the scales that they state, on both r
 test "a cushion's wide allowances are on the paper, and clear of the caption" {
   set_time_limit(120s)
   cushion = Sizing { ruler: :inches, longest: 128, smallest: 4, allowance: 5 }
-  tab = bred.pattern_of(samples.thirteen_squares(), cushion)
+  tab = bred.pattern_of(Quilt(samples.thirteen_squares()), cushion)
   tab.resize(703, 1000)
   tab.set_printing(true)
   (sheet, plan) = (tab.bounding_box(css(".pattern")), tab.bounding_box(css(".scale-plan svg")))
