@@ -4,6 +4,7 @@ import ../rules/fabric { Stash }
 import ../rules/sizing { Sizing }
 import ../rules/yardage { Yardage, usual_width, yardages }
 import ./frame { Frame, PatchRect }
+import ./lettering { Leaders }
 
 pub view Bolts(pieces: [Piece], stash: Stash, sizing: Sizing) {
   live ruler = sizing.ruler
@@ -39,22 +40,22 @@ view Bolt(needed: Yardage, sizing: Sizing) {
   }
 
   live letters = needed.cuts.map(cut => cut.piece.letter).join(", ")
+  live patches = needed.cuts.map(cut => @frame.patch(cut.place))
+  live labels = lettering.places(@patches, @frame, patch => (patch.side * 0.6).clamp(30.0, 52.0))
+  live height = lettering.height(@frame, @labels)
 
-  <svg viewBox="0 0 {@frame.width} {@frame.height}" role="img" aria-label="Where to cut {@letters}">
+  <svg viewBox="0 0 {@frame.width} {@height}" role="img" aria-label="Where to cut {@letters}">
     <rect class="spare" width={@frame.width} height={@frame.height}/>
-    for cut in needed.cuts key cut.piece.letter {
-      patch = @frame.patch(cut.place)
+    for at, cut in needed.cuts key cut.piece.letter {
+      (patch, label) = (@patches[at], @labels[at])
       <g>
         <PatchRect class="cut-edge" patch={patch} fill="url(#pale-{needed.slot})"/>
         <PatchRect class="seam" patch={patch.inset(F64(sizing.allowance) * @zoom)}/>
-        <text
-          x={patch.center_x()}
-          y={patch.center_y()}
-          font-size={(patch.side * 0.6).clamp(30.0, 52.0)}
-        >
+        <text x={label.center_x()} y={label.center_y()} font-size={label.side}>
           {cut.piece.letter}
         </text>
       </g>
     }
+    <Leaders pieces={@patches} labels={@labels}/>
   </svg>
 }

@@ -32,6 +32,16 @@ pub fn Patch.inset(self, margin: F64) -> Patch {
   Patch { left: @left + margin, top: @top + margin, side: @side - 2.0 * margin }
 }
 
+pub fn Patch.resized(self, side: F64) -> Patch {
+  Patch { left: @center_x() - side / 2.0, top: @center_y() - side / 2.0, side }
+}
+
+// The space between the two, across or down. It's negative if they overlap.
+pub fn Patch.gap_to(self, other: Patch) -> F64 {
+  apart = max((@center_x() - other.center_x()).abs(), (@center_y() - other.center_y()).abs())
+  apart - (@side + other.side) / 2.0
+}
+
 pub view PatchRect(patch: Patch, ...rect) {
   <rect x={patch.left} y={patch.top} width={patch.side} height={patch.side} .../>
 }

@@ -4,35 +4,43 @@ import ../rules/paper
 import ../rules/sizing { Sizing }
 import ../rules/tiling { Tiling }
 import ./frame { Frame, Patch, PatchRect }
+import ./lettering { Leaders }
+
+// A label this large has room for the cut size and the fabric's number.
+const full_label = 100.0
 
 pub view ScalePlan(tiling: Tiling, pieces: [Piece], sizing: Sizing) {
   live frame = Frame(tiling)
   live marks = max(tiling.width, tiling.height) * sizing.scale(tiling)
   live on_paper = paper.plan_size(tiling, sizing)
+  live patches = pieces.map(piece => @frame.patch(piece.square))
+  live labels = lettering.places(@patches, @frame, label_side)
 
   // The frame is 1000 units wide, and the drawing goes 20 past the cut edges on each side.
   live allowance = F64(sizing.allowance) * 1000.0 / F64(@marks)
   live margin = @allowance + 20.0
   live width = 1000.0 + 2.0 * @margin
+  live height = lettering.height(@frame, @labels) + 2.0 * @margin
   live printed_mm = F64(@on_paper.microns) / 1000.0 * @width / 1000.0
 
   <figure class="scale-plan">
     <svg
-      viewBox="{-@margin} {@frame.top - @margin} {@width} {@frame.height + 2.0 * @margin}"
+      viewBox="{-@margin} {@frame.top - @margin} {@width} {@height}"
       width="{@printed_mm.to_fixed(2)}mm"
       role="img"
       aria-label="The plan"
     >
-      for piece in pieces key piece.letter {
-        <PatchRect class="seam" patch={@frame.patch(piece.square)} fill="url(#pale-{piece.slot})"/>
+      for at, piece in pieces key piece.letter {
+        <PatchRect class="seam" patch={@patches[at]} fill="url(#pale-{piece.slot})"/>
       }
       <g>
-        for piece in pieces key piece.letter {
-          <PatchRect class="cut-edge" patch={@frame.patch(piece.square).inset(-@allowance)}/>
+        for at, piece in pieces key piece.letter {
+          <PatchRect class="cut-edge" patch={@patches[at].inset(-@allowance)}/>
         }
       </g>
-      for piece in pieces key piece.letter {
-        <PieceLabel piece={piece} patch={@frame.patch(piece.square)} sizing={sizing}/>
+      <Leaders pieces={@patches} labels={@labels}/>
+      for at, piece in pieces key piece.letter {
+        <PieceLabel piece={piece} patch={@labels[at]} sizing={sizing}/>
       }
     </svg>
     <figcaption>
@@ -41,16 +49,18 @@ pub view ScalePlan(tiling: Tiling, pieces: [Piece], sizing: Sizing) {
   </figure>
 }
 
+fn label_side(piece: Patch) -> F64 {
+  if piece.side >= full_label { full_label } else { (piece.side * 0.55).clamp(15.0, 34.0) }
+}
+
 view PieceLabel(piece: Piece, patch: Patch, sizing: Sizing) {
   <g class="label" transform="translate({patch.center_x()} {patch.center_y()})">
-    if patch.side >= 100.0 {
+    if patch.side >= full_label {
       <text y="-22" font-size="38" font-weight="700">{piece.letter}</text>
       <text y="10" font-size="22">"cut {sizing.ruler.number(piece.cut)}"</text>
       <text y="32" font-size="16">"#{piece.slot + 1}"</text>
     } else {
-      <text font-size={(patch.side * 0.55).clamp(15.0, 34.0)} font-weight="700">
-        {piece.letter}
-      </text>
+      <text font-size={patch.side} font-weight="700">{piece.letter}</text>
     }
   </g>
 }

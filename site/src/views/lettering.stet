@@ -1,0 +1,60 @@
+// Finds room on a diagram for each piece's label.
+import ./frame { Frame, Patch }
+
+// These all slant, so that a line can't be taken for a seam.
+const directions = [(1.0, -1.0), (-1.0, -1.0), (1.0, 1.0), (-1.0, 1.0)]
+
+// `side_for` says how large a piece's label is. One that doesn't fit in its piece goes beside it.
+pub fn places(pieces: [Patch], frame: Frame, side_for: fn(Patch) -> F64) -> List<Patch> {
+  var labels = pieces.map(piece => piece.resized(side_for(piece)))
+  specks = pieces.filter(piece => side_for(piece) > piece.side)
+  var taken = pieces.map(piece => piece.resized(min(side_for(piece), piece.side)))
+  for at, piece in pieces {
+    if labels[at].side <= piece.side { continue }
+    labels[at] = free_place(labels[at], frame, taken, specks)
+    taken.push(labels[at])
+  }
+
+  labels
+}
+
+// Of the nearest free places, this is the one furthest from the specks, which are the pieces
+// that are too small for their labels. That keeps its line off them. There's always room below the
+// frame.
+fn free_place(label: Patch, frame: Frame, taken: [Patch], specks: [Patch]) -> Patch {
+  var distance = 1.5 * label.side
+  loop {
+    around = directions.map(((x, y)) => Patch {
+      left: max(frame.left, min(label.left + x * distance, frame.left + frame.width - label.side)),
+      top: max(frame.top, label.top + y * distance),
+      side: label.side,
+    })
+
+    free = around.filter(place => taken.all(it => place.gap_to(it) >= label.side / 3.0))
+    if free.max_by(place => specks.sum(it => place.gap_to(it))) is some(best) { return best }
+    distance += label.side / 2.0
+  }
+}
+
+// The frame's height, with any labels that had to go below it.
+pub fn height(frame: Frame, labels: [Patch]) -> F64 {
+  var needed = frame.height
+  for label in labels { needed = max(needed, label.top + label.side - frame.top) }
+  needed
+}
+
+// A line to each label that isn't in its piece.
+pub view Leaders(pieces: [Patch], labels: [Patch]) {
+  for at, label in labels key at {
+    if label.side <= pieces[at].side { continue }
+    (x, y) = (pieces[at].center_x(), pieces[at].center_y())
+    <line
+      x1={x}
+      y1={y}
+      x2={x.clamp(label.left, label.left + label.side)}
+      y2={y.clamp(label.top, label.top + label.side)}
+      stroke="#221a17"
+      stroke-width={label.side / 14.0}
+    />
+  }
+}
