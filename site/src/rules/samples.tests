@@ -59,6 +59,15 @@ pub fn thirteen_squares() -> Layout {
   ]))
 }
 
+// 1121 by 1091, which is more units than the longest quilt has eighths of an inch.
+pub fn metric_only() -> Layout {
+  grown(network_of([
+    (0, 1, 8, 7), (0, 2, 0, 9), (0, 5, 5, 0), (3, 1, 4, 8), (4, 7, 7, 4), (2, 5, 0, 1),
+    (2, 3, 1, 2), (5, 6, 3, 1), (6, 4, 3, 6), (5, 4, 5, 3), (6, 3, 6, 1), (4, 3, 4, 6),
+    (0, 4, 7, 5), (0, 3, 2, 8), (7, 1, 7, 4), (0, 2, 9, 2),
+  ]))
+}
+
 // A layout that's `steps` random mutations away from `start`.
 pub fn wandered(take start: Layout, seed: Int, steps: Int) -> Layout {
   var rng = random.new(seed)

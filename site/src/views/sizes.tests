@@ -1,7 +1,9 @@
 import test_tabs { BrowserTab, css, open_tab }
 import ../rules/breeding { Wishes }
+import ../rules/quilt { Quilt }
 import ../rules/samples
 import ../rules/sizing { Sizing, lap_quilt }
+import ./bred
 import ./reading
 
 with test_tabs
@@ -40,6 +42,15 @@ test "when nothing can be sewn, the page says what to change" {
   tab.type("Longest side, at most", "16 in")
   expect tab.has_text(css(".too-fine"), "No size here is large enough.")
   expect tab.has_text(css("main"), "None of the offspring could be sewn.")
+}
+
+test "a quilt that can only be measured in centimeters says so" {
+  largest = Sizing { ruler: :centimeters, longest: 2750, smallest: 10, allowance: 6 }
+  tab = bred.pattern_of(Quilt(samples.metric_only()), largest)
+  expect tab.is_enabled("Print")
+  tab.type("Units", "Inches")
+  expect tab.texts(css(".too-fine p"))[1]
+    == "No size in inches will do. Switch to centimeters, or pick another layout."
 }
 
 test "centimeters are used everywhere, and are kept after a reload" {
