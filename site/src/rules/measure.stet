@@ -1,6 +1,7 @@
 // The three lengths that a quilter chooses, and the choices that each ruler offers for them.
 import ./ruler { Ruler }
 import ./sizing { Marks, Sizing }
+import ./tiling { Tiling }
 
 pub table Measure | label: Str {
   longest         | "Longest side, at most"
@@ -61,4 +62,28 @@ fn nearest(measure: Measure, sizing: Sizing, ruler: Ruler) -> Marks {
   choices = measure.choices(ruler)
   closest = choices.min_by(marks => (marks * ruler.microns_per_mark - microns).abs())
   closest else panic("every measure has choices")
+}
+
+// What to change when a layout can't be sewn. After `smaller_pieces`, it may need to be longer too.
+pub type Remedy = longer(Marks) | smaller_pieces
+
+pub fn remedy(sizing: Sizing, tiling: Tiling) -> Remedy {
+  claim match result {
+    :longer(longest) => Measure.longest.choices(sizing.ruler).has(longest)
+      and Sizing { ..sizing, longest }.can_sew(tiling)
+    :smaller_pieces => roomiest(sizing.ruler).can_sew(tiling)
+  }
+
+  needed = sizing.length_needed(tiling)
+  enough = Measure.longest.choices(sizing.ruler).filter(marks => marks >= needed).min()
+  if enough is some(longest) { return :longer(longest) }
+  :smaller_pieces
+}
+
+// The longest quilt and the smallest pieces that this ruler offers.
+fn roomiest(ruler: Ruler) -> Sizing {
+  claim result.ruler == ruler
+  claim every measure: Measure { measure.choices(ruler).has(measure.in_sizing(result)) }
+
+  converted(Sizing { ruler, longest: 2750, smallest: 1, allowance: 1 }, ruler)
 }

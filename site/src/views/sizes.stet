@@ -33,20 +33,21 @@ pub view SizeControls() {
 // Offspring can always be sewn, but the sizes may have changed since this one was picked.
 pub view TooFineWarning() {
   live sizes = preferences.sizes
-  live needed = @sizes.length_needed(bench.layout.tiling)
-  live enough = Measure.longest.choices(@sizes.ruler).filter(marks => marks >= @needed).min()
 
   if not @sizes.can_sew(bench.layout.tiling) {
     <div class="too-fine" role="alert">
       <p>
         "At this size, a piece of your quilt would be under {@sizes.ruler.length(@sizes.smallest)}, or too fine for the ruler."
       </p>
-      if @enough is some(length) {
-        <button on.click={preferences.set_length(:longest, length)}>
-          "Allow {@sizes.ruler.length(length)}"
-        </button>
-      } else {
-        <p>"No size here is large enough. Allow smaller pieces, or pick another layout."</p>
+      match measure.remedy(@sizes, bench.layout.tiling) {
+        :longer(length) => {
+          <button on.click={preferences.set_length(:longest, length)}>
+            "Allow {@sizes.ruler.length(length)}"
+          </button>
+        }
+        :smaller_pieces => {
+          <p>"No size here is large enough. Allow smaller pieces, or pick another layout."</p>
+        }
       }
     </div>
   }
