@@ -65,19 +65,25 @@ fn nearest(measure: Measure, sizing: Sizing, ruler: Ruler) -> Marks {
 }
 
 // What to change when a layout can't be sewn. After `smaller_pieces`, it may need to be longer too.
-pub type Remedy = longer(Marks) | smaller_pieces
+pub type Remedy = longer(Marks) | smaller_pieces | centimeters | another_layout
 
 pub fn remedy(sizing: Sizing, tiling: Tiling) -> Remedy {
   claim match result {
     :longer(longest) => Measure.longest.choices(sizing.ruler).has(longest)
       and Sizing { ..sizing, longest }.can_sew(tiling)
     :smaller_pieces => roomiest(sizing.ruler).can_sew(tiling)
+    :centimeters => sizing.ruler == :inches
+      and roomiest(:centimeters).can_sew(tiling)
+      and not roomiest(:inches).can_sew(tiling)
+    :another_layout =>
+      not roomiest(sizing.ruler).can_sew(tiling) and not roomiest(:centimeters).can_sew(tiling)
   }
 
   needed = sizing.length_needed(tiling)
   enough = Measure.longest.choices(sizing.ruler).filter(marks => marks >= needed).min()
   if enough is some(longest) { return :longer(longest) }
-  :smaller_pieces
+  if roomiest(sizing.ruler).can_sew(tiling) { return :smaller_pieces }
+  if roomiest(:centimeters).can_sew(tiling) { :centimeters } else { :another_layout }
 }
 
 // The longest quilt and the smallest pieces that this ruler offers.

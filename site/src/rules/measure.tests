@@ -8,6 +8,8 @@ test "a lap quilt goes to centimeters and back" {
 
 expect Measure.allowance.choices(:inches) == [1, 2, 3, 4, 5]
 expect Measure.longest.choices(:inches).last() == 108 * 8
+expect roomiest(:inches) is Sizing { longest: 864, smallest: 4, .. }
+expect roomiest(:centimeters) is Sizing { longest: 2750, smallest: 10, .. }
 
 fn microns(marks: Int, units: Ruler) -> Int {
   if units == :inches { marks * 25_400 / 8 } else { marks * 1000 }

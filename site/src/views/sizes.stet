@@ -48,6 +48,10 @@ pub view TooFineWarning() {
         :smaller_pieces => {
           <p>"No size here is large enough. Allow smaller pieces, or pick another layout."</p>
         }
+        :centimeters => {
+          <p>"No size in inches will do. Switch to centimeters, or pick another layout."</p>
+        }
+        :another_layout => <p>"No size here will do. Pick another layout."</p>
       }
     </div>
   }
