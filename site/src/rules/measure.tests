@@ -7,6 +7,7 @@ test "a lap quilt goes to centimeters and back" {
 }
 
 expect Measure.allowance.choices(:inches) == [1, 2, 3, 4, 5]
+expect Measure.allowance.choices(:centimeters) == [3, 4, 5, 6, 7, 8, 9, 10, 11, 12, 13, 14, 15]
 expect Measure.longest.choices(:inches).last() == 108 * 8
 expect roomiest(:inches) is Sizing { longest: 864, smallest: 4, .. }
 expect roomiest(:centimeters) is Sizing { longest: 2750, smallest: 10, .. }

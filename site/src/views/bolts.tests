@@ -69,6 +69,7 @@ fn expect_enough(quilt: Bred, item: Str, pieces: [Wanted], bolt: Int) {
   cuts =
     List.filled_by(letters.size, at => rect_at(tab, "{item} g:nth-of-type({at + 1}) .cut-edge"))
   for at, cut in cuts {
+    expect cut.fill == "url(#pale-{pieces[0].slot})"
     expect is_near(cut.width, F64(quilt.piece(letters[at]).cut) * mark)
     expect is_near(cut.shared_area(cloth), cut.width * cut.width)
     expect is_near(cuts.sum(other => cut.shared_area(other)), cut.width * cut.width)

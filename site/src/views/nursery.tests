@@ -7,6 +7,12 @@ fn child(number: Int) -> Text { ".litter li:nth-child({number})" }
 
 fn captions(tab: BrowserTab) -> List<Text> { tab.texts(css(".stage .caption, .litter .caption")) }
 
+// A picture is 1000 units on a side.
+fn is_centered(edges: [F64]) -> Bool {
+  ordered = edges.sorted()
+  is_near(ordered[0] + ordered[ordered.size - 1], 1000.0)
+}
+
 test "each offspring is drawn as a filled rectangle, and its caption is true of the drawing" {
   tab = open_tab("/")
   expect 0 < tab.count(css(".litter .all-different")) < 6
@@ -14,6 +20,8 @@ test "each offspring is drawn as a filled rectangle, and its caption is true of 
     for number in 1..=6 {
       drawn = patches(tab, child(number))
       expect reading.fill_a_rectangle(drawn)
+      expect is_centered(drawn.flat_map(it => [it.left, it.left + it.width]))
+      expect is_centered(drawn.flat_map(it => [it.top, it.top + it.height]))
       expect tab.texts(css("{child(number)} .count")) == ["{drawn.size} squares"]
       are_all_different = drawn.all(it => drawn.count(other => other.width == it.width) == 1)
       expect tab.is_visible(css("{child(number)} .all-different")) == are_all_different
