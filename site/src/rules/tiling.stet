@@ -44,6 +44,10 @@ pub fn Tiling.smallest_side(self) -> Size {
   @squares.map(it => it.side).min() else panic("a tiling has at least one square")
 }
 
+pub fn Tiling.largest_side(self) -> Size {
+  @squares.map(it => it.side).max() else panic("a tiling has at least one square")
+}
+
 pub fn Tiling.is_all_different(self) -> Bool {
   claim result == every i, one in @squares {
     every j, other in @squares { i == j or one.side != other.side }

@@ -30,6 +30,7 @@ pub view Nursery() {
   }
   <WishControls/>
   <SizeControls/>
+  <UnitNote/>
   <p class="discarded muted"><Icon name={icons.scissors}/>{discards(bench.discarded)}</p>
 }
 
@@ -80,6 +81,19 @@ view WishControls() {
       "Hunt for all different"
     </label>
   </div>
+}
+
+// Without this, the numbers on the squares are easily taken for inches.
+view UnitNote() {
+  (tiling, sizes) = (bench.layout.tiling, preferences.sizes)
+  (side, unit) = (tiling.largest_side(), sizes.scale(tiling))
+
+  <p class="unit muted">
+    "The numbers on your quilt are units."
+    if sizes.can_sew(tiling) {
+      " One unit is {sizes.ruler.length(unit)}, so the {side} finishes at {sizes.ruler.length(side * unit)}."
+    }
+  </p>
 }
 
 fn discards(count: Int) -> Text {

@@ -56,6 +56,16 @@ test "each square of a picked quilt is labeled with its side" {
   }
 }
 
+test "the page says how long a unit is, if the quilt can be sewn" {
+  tab = open_tab("/")
+  opening = "The numbers on your quilt are units."
+  expect tab.texts(css(".unit")) == ["{opening} One unit is 2 in, so the 18 finishes at 36 in."]
+  tab.type("Units", "Centimeters")
+  expect tab.texts(css(".unit")) == ["{opening} One unit is 5.1 cm, so the 18 finishes at 91.8 cm."]
+  tab.type("Longest side, at most", "40 cm")
+  expect tab.texts(css(".unit")) == ["{opening}"]
+}
+
 test "Six more changes the offspring and keeps the quilt" {
   tab = open_tab("/")
   (parent, before) = (patches(tab, ".stage"), captions(tab))
