@@ -1,59 +1,76 @@
-// The three lengths that a quilter chooses, and the choices that each ruler offers for them.
+// The lengths that a quilter chooses, and the choices that each ruler offers for them.
 import ./ruler { Ruler }
-import ./sizing { Marks, Sizing }
+import ./sizing { Marks, Sizing, lap_quilt }
 import ./tiling { Tiling }
 
 pub table Measure | label: Str {
   longest         | "Longest side, at most"
+  width           | "Width"
+  length          | "Length"
   smallest        | "Smallest piece you'll sew"
   allowance       | "Seam allowance"
+  fabric_width    | "Fabric width"
 }
 
-// The least choice, the greatest, and the step between them, all in marks.
-table limits(measure: Measure, ruler: Ruler) -> (Marks, Marks, Marks) {
-  :longest   | :inches      => (128, 864, 16)
-  :longest   | :centimeters => (400, 2750, 50)
-  :smallest  | :inches      => (4, 48, 2)
-  :smallest  | :centimeters => (10, 150, 5)
-  :allowance | :inches      => (1, 5, 1)
-  :allowance | :centimeters => (3, 15, 1)
+pub fn Measure.choices(self, ruler: Ruler) -> List<Marks> { offered(self, ruler) }
+
+table offered(measure: Measure, ruler: Ruler) -> List<Marks> {
+  :longest or :width or :length | :inches      => evenly(128, 864, 16)
+  :longest or :width or :length | :centimeters => evenly(400, 2750, 50)
+  :smallest                     | :inches      => evenly(4, 48, 2)
+  :smallest                     | :centimeters => evenly(10, 150, 5)
+  :allowance                    | :inches      => evenly(1, 5, 1)
+  :allowance                    | :centimeters => evenly(3, 15, 1)
+  :fabric_width                 | :inches      => [40 * 8, 42 * 8, 54 * 8, 60 * 8, 108 * 8]
+  :fabric_width                 | :centimeters => [1020, 1070, 1370, 1520, 2740]
 }
 
-pub fn Measure.choices(self, ruler: Ruler) -> List<Marks> {
-  (least, greatest, step) = limits(self, ruler)
+fn evenly(least: Marks, greatest: Marks, step: Marks) -> List<Marks> {
   List.filled_by((greatest - least) / step + 1, at => least + at * step)
 }
 
 pub fn Measure.in_sizing(self, sizing: Sizing) -> Marks {
   match self {
     :longest => sizing.longest
+    :width => sizing.width
+    :length => sizing.length
     :smallest => sizing.smallest
     :allowance => sizing.allowance
+    :fabric_width => sizing.fabric_width
   }
 }
 
 pub fn Measure.set(self, edit sizing: Sizing, marks: Marks) {
+  claim sizing.is_exact == old sizing.is_exact and sizing.border_slot == old sizing.border_slot
   claim sizing.ruler == old sizing.ruler and every measure: Measure {
     measure.in_sizing(sizing) == if measure == self { marks } else { measure.in_sizing(old sizing) }
   }
 
   match self {
     :longest => sizing.longest = marks
+    :width => sizing.width = marks
+    :length => sizing.length = marks
     :smallest => sizing.smallest = marks
     :allowance => sizing.allowance = marks
+    :fabric_width => sizing.fabric_width = marks
   }
 }
 
 // Moves each length to the nearest choice on this ruler.
 pub fn converted(sizing: Sizing, ruler: Ruler) -> Sizing {
   claim result.ruler == ruler
+  claim result.is_exact == sizing.is_exact and result.border_slot == sizing.border_slot
   claim every measure: Measure { measure.choices(ruler).has(measure.in_sizing(result)) }
 
   Sizing {
+    ..sizing,
     ruler,
     longest: nearest(:longest, sizing, ruler),
+    width: nearest(:width, sizing, ruler),
+    length: nearest(:length, sizing, ruler),
     smallest: nearest(:smallest, sizing, ruler),
     allowance: nearest(:allowance, sizing, ruler),
+    fabric_width: nearest(:fabric_width, sizing, ruler),
   }
 }
 
@@ -91,5 +108,5 @@ fn roomiest(ruler: Ruler) -> Sizing {
   claim result.ruler == ruler
   claim every measure: Measure { measure.choices(ruler).has(measure.in_sizing(result)) }
 
-  converted(Sizing { ruler, longest: 2750, smallest: 1, allowance: 1 }, ruler)
+  converted(Sizing { ..lap_quilt, ruler, longest: 2750, smallest: 1, allowance: 1 }, ruler)
 }

@@ -1,14 +1,25 @@
-import ./sizing { lap_quilt }
-
 test "a lap quilt goes to centimeters and back" {
   metric = converted(lap_quilt, :centimeters)
-  expect metric == Sizing { ruler: :centimeters, longest: 1700, smallest: 25, allowance: 6 }
+  expect metric == Sizing {
+    ruler: :centimeters,
+    is_exact: false,
+    longest: 1700,
+    width: 1800,
+    length: 2300,
+    border_slot: 1,
+    smallest: 25,
+    allowance: 6,
+    fabric_width: 1020,
+  }
+
   expect converted(metric, :inches) == lap_quilt
 }
 
 expect Measure.allowance.choices(:inches) == [1, 2, 3, 4, 5]
 expect Measure.allowance.choices(:centimeters) == [3, 4, 5, 6, 7, 8, 9, 10, 11, 12, 13, 14, 15]
 expect Measure.longest.choices(:inches).last() == 108 * 8
+expect Ruler.all.all(it => Measure.width.choices(it) == Measure.longest.choices(it))
+expect Ruler.all.all(it => Measure.length.choices(it) == Measure.longest.choices(it))
 expect roomiest(:inches) is Sizing { longest: 864, smallest: 4, .. }
 expect roomiest(:centimeters) is Sizing { longest: 2750, smallest: 10, .. }
 

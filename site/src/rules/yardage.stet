@@ -1,14 +1,7 @@
 // Lays each fabric's pieces out on a bolt, to find how much of it to buy.
 import ./cutting { Piece }
 import ./fabric { Slot }
-import ./ruler { Ruler }
 import ./square { Square }
-
-// What's left of ordinary quilting cotton once its selvages are off, in marks: 40 in or 102 cm.
-pub table usual_width(ruler: Ruler) -> Size {
-  :inches      => 320
-  :centimeters => 1020
-}
 
 // A length of one fabric, and the place on it of each piece. `left` runs across the bolt, and `top`
 // along it.
@@ -33,8 +26,8 @@ pub type Yardage {
 
 pub data Cut { piece: Piece, place: Square }
 
-// One for each fabric that's used.
-pub fn yardages(pieces: [Piece], ruler: Ruler) -> List<Yardage> {
+// One for each fabric that's used. `bolt` is how wide the fabrics are.
+pub fn yardages(pieces: [Piece], bolt: Size) -> List<Yardage> {
   claim every piece in pieces {
     any needed in result { needed.slot == piece.slot }
   }
@@ -52,17 +45,15 @@ pub fn yardages(pieces: [Piece], ruler: Ruler) -> List<Yardage> {
     any piece in pieces { piece.slot == needed.slot }
   }
 
-  claim every needed in result { suits_the_bolt(needed, ruler) and uses_its_width(needed) }
+  claim every needed in result { suits_the_bolt(needed, bolt) and uses_its_width(needed) }
 
   List
-    .filled_by(fabric.count, slot => lay_out(pieces, slot, ruler))
+    .filled_by(fabric.count, slot => lay_out(pieces, slot, bolt))
     .filter(it => not it.cuts.is_empty())
 }
 
-// The width is that of the cloth in the shop, unless a piece is wider. The figures are stated again
-// here, so that a slip in `usual_width` can't change the claim too.
-spec fn suits_the_bolt(needed: Yardage, ruler: Ruler) -> Bool {
-  bolt = if ruler == :inches { 40 * 8 } else { 102 * 10 }
+// The width is that of the quilter's fabric, unless a piece is wider.
+spec fn suits_the_bolt(needed: Yardage, bolt: Size) -> Bool {
   needed.width == bolt
     or any cut in needed.cuts { cut.piece.cut > bolt and cut.piece.cut == needed.width }
 }
@@ -83,12 +74,12 @@ spec fn has_room_beside(needed: Yardage, place: Square, side: Size) -> Bool {
   }
 }
 
-fn lay_out(pieces: [Piece], slot: Slot, ruler: Ruler) -> Yardage {
-  claim result.slot == slot and suits_the_bolt(result, ruler) and uses_its_width(result)
+fn lay_out(pieces: [Piece], slot: Slot, bolt: Size) -> Yardage {
+  claim result.slot == slot and suits_the_bolt(result, bolt) and uses_its_width(result)
   claim is_permutation(result.cuts.map(it => it.piece), pieces.filter(it => it.slot == slot))
 
   largest_first = pieces.filter(it => it.slot == slot).sorted_by(it => -it.cut)
-  var yardage = Yardage { slot, width: usual_width(ruler), length: 0, cuts: [] }
+  var yardage = Yardage { slot, width: bolt, length: 0, cuts: [] }
   for at, piece in largest_first {
     invariant yardage.cuts.map(it => it.piece) == largest_first[..at]
 

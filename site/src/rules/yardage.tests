@@ -2,8 +2,8 @@ fn piece(slot: Slot, cut: Size) -> Piece {
   Piece { letter: "A", square: Square { left: 0, top: 0, side: 1 }, slot, finished: 1, cut }
 }
 
-fn measured(pieces: [Piece], units: Ruler = :inches) -> List<(Int, Int, Int)> {
-  yardages(pieces, units).map(it => (it.slot, it.width, it.length))
+fn measured(pieces: [Piece], bolt: Size = 320) -> List<(Int, Int, Int)> {
+  yardages(pieces, bolt).map(it => (it.slot, it.width, it.length))
 }
 
 test "small pieces go in the space beside a large one" {
@@ -19,7 +19,7 @@ test "each fabric that's used has its own length, and a huge piece needs a wide 
 }
 
 test "a metric bolt holds 102 cm across, and not a millimeter more" {
-  expect measured([piece(0, 620), piece(0, 400)], units: :centimeters) == [(0, 1020, 620)]
-  expect measured([piece(0, 620), piece(0, 401)], units: :centimeters) == [(0, 1020, 1021)]
-  expect measured([piece(0, 1021)], units: :centimeters) == [(0, 1021, 1021)]
+  expect measured([piece(0, 620), piece(0, 400)], bolt: 1020) == [(0, 1020, 620)]
+  expect measured([piece(0, 620), piece(0, 401)], bolt: 1020) == [(0, 1020, 1021)]
+  expect measured([piece(0, 1021)], bolt: 1020) == [(0, 1021, 1021)]
 }

@@ -2,7 +2,7 @@
 import ../rules/cutting { Piece }
 import ../rules/fabric { Stash }
 import ../rules/sizing { Sizing }
-import ../rules/yardage { Yardage, usual_width, yardages }
+import ../rules/yardage { Yardage, yardages }
 import ./frame { Frame, PatchRect }
 import ./lettering { Leaders }
 
@@ -10,16 +10,16 @@ pub view Bolts(pieces: [Piece], stash: Stash, sizing: Sizing) {
   live ruler = sizing.ruler
 
   <p class="muted">
-    "For fabric that's {@ruler.length(usual_width(@ruler))} wide between the selvages. Add a little for shrinkage. Backing and binding are extra."
+    "For fabric that's {@ruler.length(sizing.fabric_width)} wide between the selvages. Add a little for shrinkage. Backing and binding are extra."
   </p>
   <ul class="bolts">
-    for needed in yardages(pieces, @ruler) key needed.slot {
+    for needed in yardages(pieces, sizing.fabric_width) key needed.slot {
       <li>
         <p>
           <span>{fabric.title(stash, needed.slot)}</span> " " <b>{@ruler.to_buy(needed.length)}</b>
         </p>
         <Bolt needed={needed} sizing={sizing}/>
-        if needed.width > usual_width(@ruler) {
+        if needed.width > sizing.fabric_width {
           <small class="danger">
             "Needs wide fabric, of at least {@ruler.length(needed.width)}."
           </small>

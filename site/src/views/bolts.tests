@@ -30,6 +30,23 @@ test "a piece that's wider than the bolt is pointed out" {
   expect tab.texts(css(".bolts small")) == ["Needs wide fabric, of at least 43¼ in."]
 }
 
+test "wider fabric leaves a piece as it is, and it's no longer pointed out" {
+  tab = open_tab("/")
+  tab.click("Pattern")
+  tab.type("Longest side, at most", "96 in")
+  expect tab.texts(css(".bolts small"))[0] == "Needs wide fabric, of at least 52¼ in."
+  tab.type("Fabric width", "54 in")
+  expect tab.texts(css(".cutting-list b"))[0] == "52¼ in" and tab.count(css(".bolts small")) == 0
+  expect tab.has_text(css(".pattern"), "For fabric that's 54 in wide")
+}
+
+test "pieces go side by side when the fabric is wide enough" {
+  tab = open_tab("/")
+  tab.click("Pattern")
+  tab.type("Fabric width", "54 in")
+  expect tab.texts(css(".bolts p"))[2] == "Ochre #3 ⅞ yd"
+}
+
 test "a fabric that's painted out isn't bought" {
   tab = open_tab("/")
   tab.click("Fabrics")

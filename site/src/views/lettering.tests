@@ -1,13 +1,13 @@
 import test_tabs { BrowserTab, css }
 import ../rules/quilt { Quilt }
 import ../rules/samples
-import ../rules/sizing { Sizing }
+import ../rules/sizing { Sizing, lap_quilt }
 import ./bred
 import ./reading { Drawn, is_near, number_at, rect_at }
 
 with test_tabs
 
-const king_size = Sizing { ruler: :inches, longest: 864, smallest: 4, allowance: 2 }
+const king_size = Sizing { ..lap_quilt, longest: 864, smallest: 4, allowance: 2 }
 
 test "two half-inch pieces of a king-size quilt don't have their letters on top of each other" {
   set_time_limit(120s)

@@ -1,7 +1,7 @@
 import test_tabs { css }
 import ../rules/quilt { Quilt }
 import ../rules/samples
-import ../rules/sizing { Sizing }
+import ../rules/sizing { Sizing, lap_quilt }
 import ../rules/tape { marks_in }
 import ./bred { Bred }
 import ./reading { is_near, rect_at }
@@ -66,7 +66,7 @@ test "a tall quilt and its corner print at the scales that they state, on both r
 
 test "a cushion's wide allowances are on the paper, and clear of the caption" {
   set_time_limit(120s)
-  cushion = Sizing { ruler: :inches, longest: 128, smallest: 4, allowance: 5 }
+  cushion = Sizing { ..lap_quilt, longest: 128, smallest: 4, allowance: 5 }
   tab = bred.pattern_of(Quilt(samples.thirteen_squares()), cushion)
   tab.resize(703, 1000)
   tab.set_printing(true)

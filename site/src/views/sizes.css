@@ -1,6 +1,6 @@
 .sizes {
   display: grid;
-  grid-template-columns: repeat(4, auto);
+  grid-template-columns: repeat(3, auto);
   align-items: end;
   gap: 0.75rem;
 

@@ -8,7 +8,7 @@ pub view SizeControls() {
   live units = preferences.sizes.ruler
 
   <div class="sizes" role="group" aria-label="Size">
-    for length in Measure.all {
+    for length in [Measure.longest, Measure.smallest, Measure.allowance, Measure.fabric_width] {
       <label>
         {length.label}
         <select

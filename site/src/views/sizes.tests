@@ -45,7 +45,7 @@ test "when nothing can be sewn, the page says what to change" {
 }
 
 test "a quilt that can only be measured in centimeters says so" {
-  largest = Sizing { ruler: :centimeters, longest: 2750, smallest: 10, allowance: 6 }
+  largest = Sizing { ..lap_quilt, ruler: :centimeters, longest: 2750, smallest: 10, allowance: 6 }
   tab = bred.pattern_of(Quilt(samples.metric_only()), largest)
   expect tab.is_enabled("Print")
   tab.type("Units", "Inches")
@@ -80,9 +80,16 @@ test "the page says how many layouts the litter discarded" {
     == ["Discarded {count} layouts with a piece under {inches} in, or too fine for the ruler."]
 }
 
-// The three lengths in marks, and then the ruler.
+// The lengths in marks, and then the ruler.
 fn chosen_sizes(tab: BrowserTab) -> List<Text> {
-  Measure.all.map(it => tab.value(it.label)) + [tab.value("Units")]
+  labels = [
+    "Longest side, at most",
+    "Smallest piece you'll sew",
+    "Seam allowance",
+    "Fabric width",
+    "Units",
+  ]
+  labels.map(label => tab.value(label))
 }
 
 test "saved sizes that can't be read give way to a lap quilt's" {
@@ -95,23 +102,58 @@ test "saved sizes that can't be read give way to a lap quilt's" {
     (`"smallest":25`, `"smallest":0`),
     (`"allowance":6`, `"allowance":-6`),
     (`"allowance":6`, `"allowance":6.5`),
+    (`"fabric_width":1020`, `"fabric_width":0`),
+    (`"border_slot":1`, `"border_slot":6`),
     (`centimeters`, `cubits`),
     (`}`, ""),
   )
   _ = reading.damage(tab, "sizing", part, replacement)
-  expect chosen_sizes(tab) == ["528", "8", "2", "inches"]
+  expect chosen_sizes(tab) == ["528", "8", "2", "320", "inches"]
   expect tab.texts(css(".stage .size")) == ["66 × 64 in"] and tab.count(css(".litter li")) == 6
   tab.type("Seam allowance", "½ in")
   tab.reload()
-  expect chosen_sizes(tab) == ["528", "8", "4", "inches"]
+  expect chosen_sizes(tab) == ["528", "8", "4", "320", "inches"]
 }
 
 test "saved sizes that aren't on offer become the nearest that are, in the pattern too" {
   tab = open_tab("/")
   tab.type("Units", "Centimeters")
   _ = reading.damage(tab, "sizing", "centimeters", "inches")
-  expect chosen_sizes(tab) == ["864", "24", "5", "inches"]
+  expect chosen_sizes(tab) == ["864", "24", "5", "864", "inches"]
   tab.click("Pattern")
   expect tab.texts(css(".pattern .size")) == ["107¼ × 104 in"]
   expect tab.has_text(css(".corner"), "a seam allowance of ⅝ in on")
+}
+
+test "five widths of fabric are offered, and the choice is converted, shared and kept" {
+  (tab, other) = (open_tab("/"), open_tab("/"))
+  for (inches, metric) in [(40, 102), (42, 107), (54, 137), (60, 152), (108, 274)] {
+    tab.type("Units", "Centimeters")
+    tab.type("Fabric width", "{metric} cm")
+    tab.type("Units", "Inches")
+    expect other.value("Fabric width") == "{inches * 8}"
+  }
+
+  tab.reload()
+  expect tab.value("Fabric width") == "864"
+}
+
+fn open_older_save(sizes: Str) -> BrowserTab {
+  tab = open_tab("/")
+  tab.store(:local, "sizing", sizes)
+  tab.reload()
+  tab
+}
+
+const older_inches = `{"ruler":"inches","longest":640,"smallest":6,"allowance":3}`
+const older_centimeters = `{"ruler":"centimeters","longest":1500,"smallest":30,"allowance":7}`
+
+test "sizes from before there was a fabric width open as they were, with the usual fabric" {
+  expect chosen_sizes(open_older_save(older_inches)) == ["640", "6", "3", "320", "inches"]
+
+  tab = open_older_save(older_centimeters)
+  expect chosen_sizes(tab) == ["1500", "30", "7", "1020", "centimeters"]
+  tab.type("Fabric width", "137 cm")
+  tab.reload()
+  expect chosen_sizes(tab) == ["1500", "30", "7", "1370", "centimeters"]
 }
