@@ -12,6 +12,9 @@ pub Ruler is Json
 // A length with its unit, such as "2½ in".
 pub fn Ruler.length(self, marks: Int) -> Text { "{@number(marks)} {@unit}" }
 
+// Such as "1½ × 30½ in".
+pub fn Ruler.rectangle(self, first: Int, second: Int) -> Text { "{@number(first)} × {@length(second)}" }
+
 pub fn Ruler.number(self, marks: Int) -> Text {
   match self {
     :inches => eighths(marks)

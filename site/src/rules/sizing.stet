@@ -82,8 +82,14 @@ pub fn Sizing.length_needed(self, tiling: Tiling) -> Int {
   @smallest.ceil_div(tiling.smallest_side()) * max(tiling.width, tiling.height)
 }
 
+// The finished quilt's size in marks, across and then down.
+pub fn Sizing.extent(self, tiling: Tiling) -> (Size, Size) {
+  scale = @scale(tiling)
+  (tiling.width * scale, tiling.height * scale)
+}
+
 // Such as "66 × 64 in".
 pub fn Sizing.finished_size(self, tiling: Tiling) -> Text {
-  scale = @scale(tiling)
-  "{@ruler.number(tiling.width * scale)} × {@ruler.length(tiling.height * scale)}"
+  (across, down) = @extent(tiling)
+  @ruler.rectangle(across, down)
 }

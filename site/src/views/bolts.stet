@@ -10,7 +10,7 @@ pub view Bolts(pieces: [Piece], stash: Stash, sizing: Sizing) {
   live ruler = sizing.ruler
 
   <p class="muted">
-    "For fabric that's {@ruler.length(sizing.fabric_width)} wide between the selvages. Add a little for shrinkage. Backing and binding are extra."
+    "For fabric that's {@ruler.length(sizing.fabric_width)} wide between the selvages. Add a little for shrinkage. Backing and binding are extra, and are listed under Finishing."
   </p>
   <ul class="bolts">
     for needed in yardages(pieces, sizing.fabric_width) key needed.slot {

@@ -6,6 +6,7 @@ import ../state/preferences
 import ../state/stash
 import ./bolts { Bolts }
 import ./cutting_list { CuttingList }
+import ./finishing_list { FinishingList }
 import ./picture { Caption, Picture }
 import ./plan { CornerDetail, ScalePlan }
 import ./sewing_order { SewingOrder }
@@ -34,6 +35,10 @@ pub view Sheet(is_on_screen: Bool) {
       <section>
         <h3>"Sewing order"</h3>
         <SewingOrder pieces={pieces}/>
+      </section>
+      <section>
+        <h3>"Finishing"</h3>
+        <FinishingList tiling={bench.layout.tiling} sizing={preferences.sizes}/>
       </section>
     } else {
       <p class="empty">"There's no plan, since this quilt can't be sewn at this size."</p>
