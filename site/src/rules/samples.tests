@@ -1,8 +1,11 @@
-// Networks whose layouts are known, for the other tests to share.
+// Networks whose layouts are known, and sizes to make them at, for the other tests to share.
 import random
 import ./layout { Layout }
+import ./measure { Measure }
 import ./mutation { Mutation }
 import ./network { Network, Wire }
+import ./ruler { Ruler }
+import ./sizing { Sizing, lap_quilt }
 
 // Each row is a wire's top, bottom, left and right, and the first is the battery.
 pub fn network_of(rows: [(Int, Int, Int, Int)]) -> Network {
@@ -79,4 +82,21 @@ pub fn wandered(take start: Layout, seed: Int, steps: Int) -> Layout {
   }
 
   start
+}
+
+// A first visit's sizes, but for a quilt of exactly this many inches.
+pub fn exactly(width: Int, length: Int) -> Sizing {
+  Sizing { ..lap_quilt, is_exact: true, width: width * 8, length: length * 8 }
+}
+
+// Any exact size that the controls offer, on either ruler.
+pub fn any_exact_size(seed: Int) -> Sizing {
+  var rng = random.new(seed)
+  var drawn = Sizing { ..lap_quilt, ruler: Ruler.all[rng.below(2)], is_exact: true, border_slot: rng.below(6) }
+  for length in Measure.all {
+    choices = length.choices(drawn.ruler)
+    length.set(edit drawn, choices[rng.below(choices.size)])
+  }
+
+  drawn
 }

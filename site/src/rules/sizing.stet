@@ -60,12 +60,45 @@ pub const lap_quilt = Sizing {
   fabric_width: 320,
 }
 
-// How many marks one unit of the tiling gets. It's 0 if even one would make the quilt too long.
+// How many marks one unit of the tiling gets. That's the most that are allowed, or 0 if none are.
 pub fn Sizing.scale(self, tiling: Tiling) -> Size {
-  claim result * tiling.width <= @longest and result * tiling.height <= @longest
-  claim (result + 1) * tiling.width > @longest or (result + 1) * tiling.height > @longest
+  claim result == 0 or allows(self, tiling, result)
+  claim every unit: Size { unit <= result or not allows(self, tiling, unit) }
 
-  @longest / max(tiling.width, tiling.height)
+  if not @is_exact { return @longest / max(tiling.width, tiling.height) }
+
+  (across, down) = @exact_extent(tiling)
+  on_fabric = (@fabric_width - 2 * @allowance) / tiling.largest_side()
+  on_quilt = min(across / tiling.width, down / tiling.height)
+  for unit in reverse 1..=min(on_fabric, on_quilt) {
+    if @can_fill(across - unit * tiling.width) and @can_fill(down - unit * tiling.height) {
+      return unit
+    }
+  }
+
+  0
+}
+
+spec fn allows(sizing: Sizing, tiling: Tiling, unit: Size) -> Bool {
+  (long, short) = (max(tiling.width, tiling.height), min(tiling.width, tiling.height))
+  if not sizing.is_exact { return unit * long <= sizing.longest }
+
+  along = max(sizing.width, sizing.length) - unit * long
+  beside = min(sizing.width, sizing.length) - unit * short
+  (along == 0 or along >= 2 * sizing.smallest)
+    and (beside == 0 or beside >= 2 * sizing.smallest)
+    and every square in tiling.squares {
+      square.side * unit + 2 * sizing.allowance <= sizing.fabric_width
+    }
+}
+
+// Whether this much room takes no borders, or two that are wide enough to sew.
+fn Sizing.can_fill(self, room: Int) -> Bool { room == 0 or room >= 2 * @smallest }
+
+// The greater measure runs along the tiling's longer side, or down if it's square.
+fn Sizing.exact_extent(self, tiling: Tiling) -> (Size, Size) {
+  (greater, lesser) = (max(@width, @length), min(@width, @length))
+  if tiling.width > tiling.height { (greater, lesser) } else { (lesser, greater) }
 }
 
 pub fn Sizing.can_sew(self, tiling: Tiling) -> Bool {
@@ -77,13 +110,18 @@ pub fn Sizing.can_sew(self, tiling: Tiling) -> Bool {
 
 // The least `longest` at which the tiling could be sewn.
 pub fn Sizing.length_needed(self, tiling: Tiling) -> Int {
+  require not @is_exact
   claim @can_sew(tiling) == (@longest >= result)
 
   @smallest.ceil_div(tiling.smallest_side()) * max(tiling.width, tiling.height)
 }
 
-// The finished quilt's size in marks, across and then down.
+// The finished quilt's size in marks, borders and all, across and then down.
 pub fn Sizing.extent(self, tiling: Tiling) -> (Size, Size) {
+  claim if @is_exact { result == (@width, @length) or result == (@length, @width) }
+  claim if tiling.width > tiling.height { result.0 >= result.1 } else { result.0 <= result.1 }
+
+  if @is_exact { return @exact_extent(tiling) }
   scale = @scale(tiling)
   (tiling.width * scale, tiling.height * scale)
 }
