@@ -38,6 +38,17 @@ pub fn middle(tiling: Tiling, sizing: Sizing) -> Area {
   Area { left: (across - width) / 2, top: (down - height) / 2, width, height }
 }
 
+// How much of the quilt is border, in square marks.
+pub fn area(tiling: Tiling, sizing: Sizing) -> Int {
+  spec unit = sizing.scale(tiling)
+  spec of_squares = (tiling.width * unit) * (tiling.height * unit)
+  claim result == if sizing.is_exact { sizing.width * sizing.length - of_squares } else { 0 }
+
+  (across, down) = sizing.extent(tiling)
+  squares = middle(tiling, sizing)
+  across * down - squares.width * squares.height
+}
+
 // There are none unless the quilt is exact, and can be sewn.
 pub fn parts(tiling: Tiling, sizing: Sizing) -> List<Part> {
   if not sizing.is_exact or not sizing.can_sew(tiling) { return [] }

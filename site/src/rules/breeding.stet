@@ -1,6 +1,7 @@
 // Mutates a layout's network many times, and offers the six best offspring that can be sewn.
 import json { Json }
 import random { Rng }
+import ./border
 import ./layout { Layout }
 import ./mutation { Mutation }
 import ./sizing { Sizing }
@@ -50,19 +51,27 @@ pub fn breed(parent: Layout, sizing: Sizing, wishes: Wishes, seed: Int) -> Litte
     }
   }
 
-  mutants = explore(parent, sizing, wishes, seed)
+  // After the wishes, less border comes first. No child is ahead of one that beats it on that.
+  claim every at, child in result.offspring {
+    every other in found {
+      if sizing.can_sew(other.tiling)
+          and missed_wishes(other.tiling, parent.tiling, wishes)
+            <= missed_wishes(child.tiling, parent.tiling, wishes)
+          and border.area(other.tiling, sizing) < border.area(child.tiling, sizing) {
+        result.offspring[..at].has(other)
+      }
+    }
+  }
 
-  // All-different layouts are rare, so they win ties even when nobody asked for them.
-  ranked = mutants.sorted_by(
-    it => (faults(it.tiling, parent.tiling, sizing, wishes), not it.tiling.is_all_different())
-  )
+  mutants = explore(parent, sizing, wishes, seed)
+  ranked = mutants.sorted_by(it => rank(it.tiling, parent.tiling, sizing, wishes))
   sewable = ranked.filter(it => sizing.can_sew(it.tiling))
 
-  // Those that meet the wishes have the fewest faults, so they're now at the front.
+  // Those that meet the wishes have the lowest ranks, so they're now at the front.
   prove every later in 0..sewable.size {
     every earlier in 0..later {
-      faults(sewable[earlier].tiling, parent.tiling, sizing, wishes)
-        <= faults(sewable[later].tiling, parent.tiling, sizing, wishes)
+      rank(sewable[earlier].tiling, parent.tiling, sizing, wishes)
+        <= rank(sewable[later].tiling, parent.tiling, sizing, wishes)
     }
   }
 
@@ -119,7 +128,7 @@ fn explore(parent: Layout, sizing: Sizing, wishes: Wishes, seed: Int) -> List<La
     found.push(mutant)
     if not sizing.can_sew(tiling) { continue }
     sewable += 1
-    if faults(tiling, parent.tiling, sizing, wishes) == 0 { faultless += 1 }
+    if missed_wishes(tiling, parent.tiling, wishes) + flaws(tiling, sizing) == 0 { faultless += 1 }
   }
 
   found
@@ -149,11 +158,21 @@ fn sides(tiling: Tiling) -> List<Size> {
   tiling.squares.map(it => it.side).sorted()
 }
 
-// How far a child is from what the quilter would want. A missed wish outweighs all the rest.
-fn faults(child: Tiling, parent: Tiling, sizing: Sizing, wishes: Wishes) -> Int {
-  claim (result < 8) == meets(wishes, child, parent)
+// The lowest comes first. All-different layouts are rare, so they win ties even when nobody asked
+// for them.
+fn rank(child: Tiling, parent: Tiling, sizing: Sizing, wishes: Wishes) -> (Int, Int, Int, Bool) {
+  (
+    missed_wishes(child, parent, wishes),
+    border.area(child, sizing),
+    flaws(child, sizing),
+    not child.is_all_different(),
+  )
+}
 
-  (short, long) = (min(child.width, child.height), max(child.width, child.height))
+// The wish for fewer or more squares outweighs the other.
+fn missed_wishes(child: Tiling, parent: Tiling, wishes: Wishes) -> Size {
+  claim (result == 0) == meets(wishes, child, parent)
+
   has_wrong_count = match wishes.growth {
     :fewer => child.squares.size >= parent.squares.size
     :either => false
@@ -161,16 +180,19 @@ fn faults(child: Tiling, parent: Tiling, sizing: Sizing, wishes: Wishes) -> Int 
   }
 
   has_unwanted_twins = wishes.all_different and not child.is_all_different()
-  is_narrow = long * 2 > short * 3
-  is_undersized = long * sizing.scale(child) * 4 < sizing.longest * 3
-  has_tacked_on_square = child.squares.any(it => it.side == short)
+  2 * Int(has_wrong_count) + Int(has_unwanted_twins)
+}
 
-  weighed = [
-    (has_wrong_count, 16),
-    (has_unwanted_twins, 8),
-    (is_narrow, 2),
-    (has_tacked_on_square, 2),
-    (is_undersized, 1),
-  ]
-  weighed.sum(((applies, weight)) => if applies { weight } else { 0 })
+// How far a child is from what any quilter would want. An exact quilt's shape is her own choice.
+fn flaws(child: Tiling, sizing: Sizing) -> Size {
+  (short, long) = (min(child.width, child.height), max(child.width, child.height))
+  is_narrow = not sizing.is_exact and long * 2 > short * 3
+  has_tacked_on_square = child.squares.any(it => it.side == short)
+  is_undersized = if sizing.is_exact {
+    border.area(child, sizing) * 4 > sizing.width * sizing.length
+  } else {
+    long * sizing.scale(child) * 4 < sizing.longest * 3
+  }
+
+  2 * Int(is_narrow) + 2 * Int(has_tacked_on_square) + Int(is_undersized)
 }

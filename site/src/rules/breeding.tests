@@ -57,3 +57,29 @@ test "the seed decides the litter" {
   expect founders_litter(Wishes {}, 7) == founders_litter(Wishes {}, 7)
   expect founders_litter(Wishes {}, 7) != founders_litter(Wishes {}, 8)
 }
+
+// The square marks that the layout's squares cover.
+fn covered(tiling: Tiling, sizing: Sizing) -> Int {
+  tiling.squares.sum(it => (it.side * sizing.scale(tiling)).pow(2))
+}
+
+test "an exact quilt's offspring are the six that meet the wishes with the least border" {
+  (parent, bed) = (samples.nine_squares(), samples.exactly(70, 90))
+  wishes = Wishes { all_different: each(false, true) }
+  offspring = breed(parent, bed, wishes, 1).offspring.map(it => it.tiling)
+  wanted = explore(parent, bed, wishes, 1)
+    .map(it => it.tiling)
+    .filter(it => bed.can_sew(it) and (it.is_all_different() or not wishes.all_different))
+  expect offspring.all(it => wanted.has(it))
+  expect offspring.map(it => covered(it, bed))
+    == wanted.map(it => covered(it, bed)).sorted().reversed()[..6]
+}
+
+test "the sizes that are hidden have no say in the litter" {
+  (parent, bed) = (samples.nine_squares(), samples.exactly(70, 90))
+  (one, other) = each(
+    (Sizing { ..bed, longest: 128 }, Sizing { ..bed, longest: 864 }),
+    (lap_quilt, Sizing { ..lap_quilt, width: 128, length: 864 }),
+  )
+  expect breed(parent, one, Wishes {}, 1) == breed(parent, other, Wishes {}, 1)
+}
