@@ -1,6 +1,6 @@
 // The lengths that a quilter chooses, and the choices that each ruler offers for them.
 import ./ruler { Ruler }
-import ./sizing { Marks, Sizing, lap_quilt }
+import ./sizing { Marks, Sizing }
 import ./tiling { Tiling }
 
 pub table Measure | label: Str {
@@ -81,32 +81,78 @@ fn nearest(measure: Measure, sizing: Sizing, ruler: Ruler) -> Marks {
   closest else panic("every measure has choices")
 }
 
-// What to change when a layout can't be sewn. After `smaller_pieces`, it may need to be longer too.
-pub type Remedy = longer(Marks) | smaller_pieces | centimeters | another_layout
+// What to change when a layout can't be sewn. `longer` is for the longest side, and `enlarged` is
+// for an exact quilt. After `smaller_pieces`, it may need one of those too.
+pub type Remedy = longer(Marks) | enlarged(Sizing) | smaller_pieces | centimeters | another_layout
 
 pub fn remedy(sizing: Sizing, tiling: Tiling) -> Remedy {
   claim match result {
-    :longer(longest) => Measure.longest.choices(sizing.ruler).has(longest)
+    :longer(longest) => not sizing.is_exact
+      and Measure.longest.choices(sizing.ruler).has(longest)
       and Sizing { ..sizing, longest }.can_sew(tiling)
-    :smaller_pieces => roomiest(sizing.ruler).can_sew(tiling)
+    :enlarged(larger) => sizing.is_exact and enlarges(larger, sizing) and larger.can_sew(tiling)
+    :smaller_pieces => roomiest(sizing, sizing.ruler).can_sew(tiling)
     :centimeters => sizing.ruler == :inches
-      and roomiest(:centimeters).can_sew(tiling)
-      and not roomiest(:inches).can_sew(tiling)
-    :another_layout =>
-      not roomiest(sizing.ruler).can_sew(tiling) and not roomiest(:centimeters).can_sew(tiling)
+      and roomiest(sizing, :centimeters).can_sew(tiling)
+      and not roomiest(sizing, :inches).can_sew(tiling)
+    :another_layout => not roomiest(sizing, sizing.ruler).can_sew(tiling)
+      and not roomiest(sizing, :centimeters).can_sew(tiling)
   }
 
-  needed = sizing.length_needed(tiling)
-  enough = Measure.longest.choices(sizing.ruler).filter(marks => marks >= needed).min()
-  if enough is some(longest) { return :longer(longest) }
-  if roomiest(sizing.ruler).can_sew(tiling) { return :smaller_pieces }
-  if roomiest(:centimeters).can_sew(tiling) { :centimeters } else { :another_layout }
+  if sizing.is_exact {
+    if least_enlargement(sizing, tiling) is some(larger) { return :enlarged(larger) }
+  } else {
+    enough = Measure.longest.choices_from(sizing.length_needed(tiling), sizing.ruler)
+    if enough.min() is some(longest) { return :longer(longest) }
+  }
+
+  if roomiest(sizing, sizing.ruler).can_sew(tiling) { return :smaller_pieces }
+  if roomiest(sizing, :centimeters).can_sew(tiling) { :centimeters } else { :another_layout }
 }
 
-// The longest quilt and the smallest pieces that this ruler offers.
-fn roomiest(ruler: Ruler) -> Sizing {
-  claim result.ruler == ruler
+fn Measure.choices_from(self, least: Int, ruler: Ruler) -> List<Marks> {
+  @choices(ruler).filter(marks => marks >= least)
+}
+
+// The narrowest fabric that would do, and the smallest quilt on it. Each size has to be tried,
+// since a larger one can leave a border that's too thin where a smaller one leaves none.
+fn least_enlargement(sizing: Sizing, tiling: Tiling) -> Sizing? {
+  claim if result is some(larger) { enlarges(larger, sizing) and larger.can_sew(tiling) }
+
+  widths = Measure.width.choices_from(sizing.width, sizing.ruler)
+  lengths = Measure.length.choices_from(sizing.length, sizing.ruler)
+  for fabric_width in Measure.fabric_width.choices_from(sizing.fabric_width, sizing.ruler) {
+    sewable = widths.filter_map(width => {
+      lengths
+        .map(length => Sizing { ..sizing, width, length, fabric_width })
+        .first_where(it => it.can_sew(tiling))
+    })
+
+    if sewable.min_by(it => it.width * it.length) is some(least) { return least }
+  }
+
+  none
+}
+
+// Only the quilt's measures and the fabric's width differ. They're on offer, and none is less.
+spec fn enlarges(larger: Sizing, sizing: Sizing) -> Bool {
+  Sizing { width, length, fabric_width, .. } = larger
+  larger == Sizing { ..sizing, width, length, fabric_width }
+    and width >= sizing.width
+    and Measure.width.choices(sizing.ruler).has(width)
+    and length >= sizing.length
+    and Measure.length.choices(sizing.ruler).has(length)
+    and fabric_width >= sizing.fabric_width
+    and Measure.fabric_width.choices(sizing.ruler).has(fabric_width)
+}
+
+// The largest quilt, the widest fabric and the smallest pieces that this ruler offers.
+fn roomiest(sizing: Sizing, ruler: Ruler) -> Sizing {
+  claim result.ruler == ruler and result.is_exact == sizing.is_exact
   claim every measure: Measure { measure.choices(ruler).has(measure.in_sizing(result)) }
 
-  converted(Sizing { ..lap_quilt, ruler, longest: 2750, smallest: 1, allowance: 1 }, ruler)
+  converted(
+    Sizing { ..sizing, longest: 2750, width: 2750, length: 2750, smallest: 1, fabric_width: 2750 },
+    ruler,
+  )
 }

@@ -1,3 +1,6 @@
+import ./samples { exactly }
+import ./sizing { lap_quilt }
+
 test "a lap quilt goes to centimeters and back" {
   metric = converted(lap_quilt, :centimeters)
   expect metric == Sizing {
@@ -20,8 +23,12 @@ expect Measure.allowance.choices(:centimeters) == [3, 4, 5, 6, 7, 8, 9, 10, 11, 
 expect Measure.longest.choices(:inches).last() == 108 * 8
 expect Ruler.all.all(it => Measure.width.choices(it) == Measure.longest.choices(it))
 expect Ruler.all.all(it => Measure.length.choices(it) == Measure.longest.choices(it))
-expect roomiest(:inches) is Sizing { longest: 864, smallest: 4, .. }
-expect roomiest(:centimeters) is Sizing { longest: 2750, smallest: 10, .. }
+
+expect roomiest(lap_quilt, :inches)
+  is Sizing { longest: 864, width: 864, length: 864, smallest: 4, fabric_width: 864, .. }
+
+expect roomiest(lap_quilt, :centimeters)
+  is Sizing { longest: 2750, width: 2750, length: 2750, smallest: 10, fabric_width: 2740, .. }
 
 fn microns(marks: Int, units: Ruler) -> Int {
   if units == :inches { marks * 25_400 / 8 } else { marks * 1000 }
@@ -40,4 +47,39 @@ test "every choice on one ruler goes to the nearest choice on the other" {
       expect converted(chosen, from) == chosen
     }
   }
+}
+
+test "an exact quilt is offered a larger size, wider fabric or both, as it needs" {
+  tiling = samples.nine_squares().tiling
+  expect remedy(exactly(30, 30), tiling) == :enlarged(exactly(32, 36))
+
+  coarse = Sizing { ..exactly(90, 100), smallest: 20 }
+  expect remedy(coarse, tiling) == :enlarged(Sizing { ..coarse, fabric_width: 54 * 8 })
+  expect remedy(Sizing { ..exactly(70, 90), smallest: 20 }, tiling)
+    == :enlarged(Sizing { ..exactly(80, 90), smallest: 20, fabric_width: 54 * 8 })
+  expect remedy(Sizing { ..coarse, smallest: 48 }, tiling) == :smaller_pieces
+  expect remedy(coarse, samples.metric_only().tiling) == :centimeters
+}
+
+test "following the advice ends with an exact quilt that can be sewn" (seed: u32) {
+  start = if seed % 2 == 0 { samples.nine_squares() } else { samples.metric_only() }
+  tiling = samples.wandered(start, seed, 3).tiling
+  var chosen = samples.any_exact_size(seed)
+  for _ in 0..3 {
+    if chosen.can_sew(tiling) { break }
+    match remedy(chosen, tiling) {
+      :longer(_) => panic("that control is hidden")
+      :enlarged(larger) => chosen = copy larger
+      :smaller_pieces => chosen.smallest = Measure.smallest.choices(chosen.ruler)[0]
+      :centimeters => chosen = converted(chosen, :centimeters)
+      :another_layout => {
+        // With pieces of 1 cm, the squares leave no room for borders in 275 cm.
+        unit = Int(10).ceil_div(tiling.smallest_side())
+        expect unit * max(tiling.width, tiling.height) > 2730
+        return
+      }
+    }
+  }
+
+  expect chosen.is_exact and chosen.can_sew(tiling)
 }

@@ -3,7 +3,7 @@ import storage
 import ../rules/breeding { Growth, Wishes }
 import ../rules/measure { Measure }
 import ../rules/ruler { Ruler }
-import ../rules/sizing { Marks, lap_quilt }
+import ../rules/sizing { Marks, Sizing, lap_quilt }
 
 live saved_sizing = storage.slot("sizing", lap_quilt)
 live saved_wishes = storage.slot("wishes", Wishes {})
@@ -21,5 +21,7 @@ pub fn wish_for_all_different(is_wanted: Bool) {
 pub fn set_length(length: Measure, marks: Marks) {
   @saved_sizing.change(it => length.set(edit it, marks))
 }
+
+pub fn use_sizes(chosen: Sizing) { @saved_sizing.set(chosen) }
 
 pub fn use_ruler(units: Ruler) { @saved_sizing.set(measure.converted(@sizes, units)) }

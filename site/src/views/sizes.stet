@@ -1,6 +1,7 @@
 // The controls for a quilt's size, and the warning when it's too small to sew.
 import ../rules/measure { Measure }
 import ../rules/ruler { Ruler }
+import ../rules/sizing { Sizing }
 import ../state/bench
 import ../state/preferences
 
@@ -45,6 +46,9 @@ pub view TooFineWarning() {
             "Allow {@sizes.ruler.length(length)}"
           </button>
         }
+        :enlarged(larger) => {
+          <button on.click={preferences.use_sizes(larger)}>{offer(@sizes, larger)}</button>
+        }
         :smaller_pieces => {
           <p>"No size here is large enough. Allow smaller pieces, or pick another layout."</p>
         }
@@ -55,4 +59,13 @@ pub view TooFineWarning() {
       }
     </div>
   }
+}
+
+// Names just what would change.
+fn offer(now: Sizing, larger: Sizing) -> Text {
+  size = "{now.ruler.number(larger.width)} by {now.ruler.length(larger.length)}"
+  cloth = "{now.ruler.length(larger.fabric_width)} fabric"
+  if larger.fabric_width == now.fabric_width { return "Make it {size}" }
+  if larger.width == now.width and larger.length == now.length { return "Use {cloth}" }
+  "Make it {size}, with {cloth}"
 }

@@ -53,6 +53,33 @@ test "a quilt that can only be measured in centimeters says so" {
     == "No size in inches will do. Switch to centimeters, or pick another layout."
 }
 
+test "an exact quilt that can't be sewn has no pattern until the warning's offer is taken" {
+  set_time_limit(120s)
+  (chosen, offered, size, unit) = each(
+    (
+      Sizing { ..samples.exactly(90, 100), smallest: 20 },
+      "Use 54 in fabric",
+      "100 × 90 in",
+      "2⅝ in",
+    ),
+    (samples.exactly(30, 30), "Make it 32 by 36 in", "36 × 32 in", "1 in"),
+    (
+      Sizing { ..samples.exactly(70, 90), smallest: 20 },
+      "Make it 80 by 90 in, with 54 in fabric",
+      "90 × 80 in",
+      "2½ in",
+    ),
+  )
+  tab = bred.pattern_of(Quilt(samples.nine_squares()), chosen)
+  expect tab.is_disabled("Print") and not tab.is_visible(css(".cutting-list"))
+  expect tab.texts(css(".pattern .count")) == ["9 squares"]
+    and tab.count(css(".too-fine button")) == 1
+  tab.click(offered)
+  expect tab.is_enabled("Print") and not tab.is_visible(css(".too-fine"))
+  expect tab.texts(css(".pattern .size"))[0] == size
+    and tab.has_text(css(".unit"), "each unit is {unit}.")
+}
+
 test "centimeters are used everywhere, and are kept after a reload" {
   tab = open_tab("/")
   tab.type("Units", "Centimeters")
