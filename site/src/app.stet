@@ -4,6 +4,7 @@ import widgets/tabs
 import widgets/toasts
 import widgets/tooltips
 import ./state/bench
+import ./state/preferences
 import ./state/stash
 import ./views/fabrics { FabricPanel, PaintTargets }
 import ./views/nursery { Nursery }
@@ -71,7 +72,7 @@ view Workroom() {
   if @room != :pattern {
     <Stage>
       if @room == :circuit { <Wiring/> }
-      <SideLabels quilt={bench.current} stash={stash.fabrics}/>
+      <SideLabels quilt={bench.current} stash={stash.fabrics} sizing={preferences.sizes}/>
       if @room == :fabrics { <PaintTargets/> }
     </Stage>
   }

@@ -37,6 +37,8 @@ pub fn pattern_of(shown: Quilt, sizes: Sizing) -> BrowserTab {
   tab
 }
 
+pub fn first_pattern(sizes: Sizing) -> BrowserTab { pattern_of(design.first_quilt, sizes) }
+
 fn take_up(tab: BrowserTab, shown: Quilt) {
   tab.store(:local, "bench", `{"seed":1,"design":` + json.encode(Design(shown)) + `}`)
 }

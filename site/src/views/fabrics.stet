@@ -3,6 +3,7 @@ import icons { Icon }
 import ../rules/fabric { Collection, Fabric, Print, Slot }
 import ../rules/square { largest_first }
 import ../state/bench
+import ../state/preferences
 import ../state/stash
 import ./frame { Frame, PatchRect }
 import ./prints { Swatch }
@@ -30,7 +31,7 @@ pub view FabricPanel() {
 
 // Drawn over the quilt, to catch presses on its squares.
 pub view PaintTargets() {
-  live frame = Frame(bench.layout.tiling)
+  live frame = Frame(bench.layout.tiling, preferences.sizes)
 
   <g class="targets">
     for at, square in bench.layout.tiling.squares key at {

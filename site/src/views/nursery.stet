@@ -48,7 +48,7 @@ view Child(quilt: Quilt, number: Int) {
         key={picture.description(quilt.layout.tiling)}
         style.animation-delay="{number * 45}ms"
       >
-        <Picture quilt={quilt} aria-hidden="true"/>
+        <Picture quilt={quilt} sizing={preferences.sizes} aria-hidden="true"/>
       </div>
     </button>
     <Heart quilt={quilt} name="offspring {number}"/>

@@ -1,6 +1,6 @@
 .picture { display: block; width: 100%; overflow: visible; }
 
-.binding, .cloth, .puff, .stitches {
+.binding, .part, .cloth, .puff, .stitches {
   transition: 0.55s cubic-bezier(0.4, 0, 0.2, 1);
   transition-property: x, y, width, height;
 
@@ -8,7 +8,7 @@
 }
 
 .binding { fill: light-dark(#3a2c28, #6b574d); filter: drop-shadow(0 8px 12px #2a140055); }
-.puff { stroke: #1e120c66; stroke-width: 1.5; }
+.part, .puff { stroke: #1e120c66; stroke-width: 1.5; }
 .stitches { fill: none; stroke: #fffaf0b0; stroke-width: 1.8; stroke-dasharray: 8 6; }
 
 .sides {

@@ -1,26 +1,31 @@
 // A quilt as it would look when it's sewn and bound.
+import ../rules/border
 import ../rules/fabric { Stash }
 import ../rules/quilt { Quilt }
 import ../rules/sizing { Sizing }
 import ../rules/tiling { Tiling }
-import ./frame { Frame, PatchRect }
+import ./frame { BandRect, Frame, PatchRect }
 import ./prints
 
 const binding = 11.0
 
 // The children are drawn over the quilt.
-pub view Picture(quilt: Quilt, children: view(), ...svg) {
-  live frame = Frame(quilt.layout.tiling)
+pub view Picture(quilt: Quilt, sizing: Sizing, children: view(), ...svg) {
+  live frame = Frame(quilt.layout.tiling, sizing)
+  live whole = Frame.whole(quilt.layout.tiling, sizing)
 
   <svg class="picture" viewBox="-14 -14 1028 1028" ...>
     <rect
       class="binding"
-      x={@frame.left - binding}
-      y={@frame.top - binding}
-      width={@frame.width + 2.0 * binding}
-      height={@frame.height + 2.0 * binding}
+      x={@whole.left - binding}
+      y={@whole.top - binding}
+      width={@whole.width + 2.0 * binding}
+      height={@whole.height + 2.0 * binding}
       rx="8"
     />
+    for part in border.parts(quilt.layout.tiling, sizing) key part.name() {
+      <BandRect class="part" band={@whole.band(part.place)} fill="url(#fabric-{part.slot})"/>
+    }
     // A square is known by its wire, so it glides to its new place when the network changes.
     for at, square in quilt.layout.tiling.squares key quilt.layout.network.wires[at].id {
       patch = @frame.patch(square)
@@ -35,8 +40,8 @@ pub view Picture(quilt: Quilt, children: view(), ...svg) {
 }
 
 // Writes each square's side on it, as a whole number.
-pub view SideLabels(quilt: Quilt, stash: Stash) {
-  live frame = Frame(quilt.layout.tiling)
+pub view SideLabels(quilt: Quilt, stash: Stash, sizing: Sizing) {
+  live frame = Frame(quilt.layout.tiling, sizing)
 
   <g class="sides" aria-hidden="true">
     for at, square in quilt.layout.tiling.squares key at {

@@ -10,7 +10,7 @@ import ./lettering { Leaders }
 const full_label = 100.0
 
 pub view ScalePlan(tiling: Tiling, pieces: [Piece], sizing: Sizing) {
-  live frame = Frame(tiling)
+  live frame = Frame(tiling, sizing)
   live marks = max(tiling.width, tiling.height) * sizing.scale(tiling)
   live on_paper = paper.plan_size(tiling, sizing)
   live patches = pieces.map(piece => @frame.patch(piece.square))

@@ -29,6 +29,18 @@ pub fn patches(tab: BrowserTab, within: Str) -> List<Drawn> {
   List.filled_by(count, at => rect_at(tab, "{within} g:nth-of-type({at + 1}) > .cloth"))
 }
 
+// Each rect that's right inside this element and has this class, which must come last among them.
+pub fn last_rects(tab: BrowserTab, parent: Str, class: Str) -> List<Drawn> {
+  count = tab.count(css("{parent} > .{class}"))
+  List.filled_by(count, at => rect_at(tab, "{parent} > .{class}:nth-last-of-type({count - at})"))
+}
+
+// Its left, top, width and height, in inches from the corner of `origin`.
+pub fn Drawn.in_inches(self, origin: (F64, F64), inch: F64) -> Text {
+  lengths = [@left - origin.0, @top - origin.1, @width, @height]
+  lengths.map(it => "{(it / inch * 1000.0).round() / 1000.0 + 0.0}").join(" ")
+}
+
 pub fn is_near(a: F64, b: F64) -> Bool { (a - b).abs() < 0.001 }
 
 pub fn Drawn.shared_area(self, other: Drawn) -> F64 {

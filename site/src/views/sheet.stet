@@ -63,5 +63,5 @@ pub view PrintPanel() {
       "This layout is {tiling.width} by {tiling.height} units, and each unit is {sizes.ruler.length(sizes.scale(tiling))}. That's the largest that fits with every cut on a mark of your ruler, so no piece is rounded."
     </p>
   }
-  <div class="preview"><Picture quilt={bench.current} aria-hidden="true"/></div>
+  <div class="preview"><Picture quilt={bench.current} sizing={preferences.sizes} aria-hidden="true"/></div>
 }

@@ -10,6 +10,7 @@ pub view Stage(children: view()) {
   <section class="stage" aria-label="Your quilt">
     <Picture
       quilt={bench.current}
+      sizing={preferences.sizes}
       role="group"
       aria-label={picture.description(bench.layout.tiling)}
     >

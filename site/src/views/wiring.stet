@@ -1,6 +1,7 @@
 // Shows the hidden network, and the sums that give the squares their sizes.
 import ../rules/junction { Junction, junctions }
 import ../state/bench
+import ../state/preferences
 import ./frame { Frame }
 
 live found = junctions(bench.layout)
@@ -8,7 +9,7 @@ live found = junctions(bench.layout)
 // Drawn over the quilt: a bar along each junction, and a wire down each square.
 pub view Wiring() {
   live tiling = bench.layout.tiling
-  live frame = Frame(@tiling)
+  live frame = Frame(@tiling, preferences.sizes)
 
   <g class="wiring" aria-hidden="true">
     <rect class="dusk" x={@frame.left} y={@frame.top} width={@frame.width} height={@frame.height}/>
