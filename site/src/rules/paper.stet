@@ -13,13 +13,15 @@ pub fn plan_size(tiling: Tiling, sizing: Sizing) -> PlanSize {
   require sizing.scale(tiling) >= 1
 
   // The scale is true to a micron, and it's the largest that keeps the cut edges within 170 mm.
-  spec real = in_microns(max(tiling.width, tiling.height) * sizing.scale(tiling), sizing)
+  spec of_squares = max(tiling.width, tiling.height) * sizing.scale(tiling)
+  spec long = if sizing.is_exact { max(sizing.width, sizing.length) } else { of_squares }
+  spec real = in_microns(long, sizing)
   spec drawn = real + 2 * in_microns(sizing.allowance, sizing)
   claim result.reduction >= 1 and result.microns == real / result.reduction
   claim 170_000 * (result.reduction - 1) < drawn <= 170_000 * result.reduction
 
-  marks = max(tiling.width, tiling.height) * sizing.scale(tiling)
-  full_size = marks * sizing.ruler.microns_per_mark
+  (across, down) = sizing.extent(tiling)
+  full_size = max(across, down) * sizing.ruler.microns_per_mark
   allowances = 2 * sizing.allowance * sizing.ruler.microns_per_mark
   reduction = (full_size + allowances).ceil_div(most_microns)
   PlanSize { reduction, microns: full_size / reduction }

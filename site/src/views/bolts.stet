@@ -41,7 +41,7 @@ view Bolt(needed: Yardage, sizing: Sizing) {
 
   live letters = needed.cuts.map(cut => cut.piece.letter).join(", ")
   live patches = needed.cuts.map(cut => @frame.patch(cut.place))
-  live labels = lettering.places(@patches, @frame, patch => (patch.side * 0.6).clamp(30.0, 52.0))
+  live labels = lettering.places(@patches, @frame, @patches.map(it => (it.side * 0.6).clamp(30.0, 52.0)))
   live height = lettering.height(@frame, @labels)
 
   <svg viewBox="0 0 {@frame.width} {@height}" role="img" aria-label="Where to cut {@letters}">

@@ -68,6 +68,16 @@ pub fn Patch.gap_to(self, other: Patch) -> F64 {
   apart - (@side + other.side) / 2.0
 }
 
+pub fn Band.inset(self, margin: F64) -> Band {
+  Band { left: @left + margin, top: @top + margin, width: @width - 2.0 * margin, height: @height - 2.0 * margin }
+}
+
+// The largest square that fits in the band. `along` runs from 0 at its start to 1 at its end.
+pub fn Band.spot(self, along: F64) -> Patch {
+  side = min(@width, @height)
+  Patch { left: @left + (@width - side) * along, top: @top + (@height - side) * along, side }
+}
+
 pub view PatchRect(patch: Patch, ...rect) {
   <rect x={patch.left} y={patch.top} width={patch.side} height={patch.side} .../>
 }

@@ -4,11 +4,18 @@ import ./frame { Frame, Patch }
 // These all slant, so that a line can't be taken for a seam.
 const directions = [(1.0, -1.0), (-1.0, -1.0), (1.0, 1.0), (-1.0, 1.0)]
 
-// `side_for` says how large a piece's label is. One that doesn't fit in its piece goes beside it.
-pub fn places(pieces: [Patch], frame: Frame, side_for: fn(Patch) -> F64) -> List<Patch> {
-  var labels = pieces.map(piece => piece.resized(side_for(piece)))
-  specks = pieces.filter(piece => side_for(piece) > piece.side)
-  var taken = pieces.map(piece => piece.resized(min(side_for(piece), piece.side)))
+// A part's name has two characters, so its font is this much of its label's side.
+pub const name_size = 0.75
+
+// `sides` says how large each piece's label is. One that doesn't fit in its piece goes beside it.
+pub fn places(pieces: [Patch], frame: Frame, sides: [F64]) -> List<Patch> {
+  var labels = List.filled_by(pieces.size, at => pieces[at].resized(sides[at]))
+  var taken = List<Patch>(), specks = List<Patch>()
+  for at, piece in pieces {
+    taken.push(piece.resized(min(sides[at], piece.side)))
+    if sides[at] > piece.side { specks.push(piece) }
+  }
+
   for at, piece in pieces {
     if labels[at].side <= piece.side { continue }
     labels[at] = free_place(labels[at], frame, taken, specks)

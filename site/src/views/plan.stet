@@ -1,23 +1,27 @@
 // The drawings on the printed plan. On paper, each is at just the scale that it states.
+import ../rules/border { Part }
 import ../rules/cutting { Piece }
 import ../rules/paper
 import ../rules/sizing { Sizing }
 import ../rules/tiling { Tiling }
-import ./frame { Frame, Patch, PatchRect }
+import ./frame { BandRect, Frame, Patch, PatchRect }
 import ./lettering { Leaders }
 
 // A label this large has room for the cut size and the fabric's number.
 const full_label = 100.0
 
-pub view ScalePlan(tiling: Tiling, pieces: [Piece], sizing: Sizing) {
-  live frame = Frame(tiling, sizing)
-  live marks = max(tiling.width, tiling.height) * sizing.scale(tiling)
+pub view ScalePlan(tiling: Tiling, pieces: [Piece], parts: [Part], sizing: Sizing) {
+  live frame = Frame.whole(tiling, sizing)
+  live squares = Frame(tiling, sizing)
   live on_paper = paper.plan_size(tiling, sizing)
-  live patches = pieces.map(piece => @frame.patch(piece.square))
-  live labels = lettering.places(@patches, @frame, label_side)
+  live patches = pieces.map(piece => @squares.patch(piece.square))
+  live bands = parts.map(part => @frame.band(part.place))
+  live spots = @bands.map(band => band.spot(0.5))
+  live sides = @patches.map(label_side) + @spots.map(name_side)
+  live labels = lettering.places(@patches + @spots, @frame, @sides)
 
   // The frame is 1000 units wide, and the drawing goes 20 past the cut edges on each side.
-  live allowance = F64(sizing.allowance) * 1000.0 / F64(@marks)
+  live allowance = F64(sizing.allowance) * @frame.zoom
   live margin = @allowance + 20.0
   live width = 1000.0 + 2.0 * @margin
   live height = lettering.height(@frame, @labels) + 2.0 * @margin
@@ -33,14 +37,23 @@ pub view ScalePlan(tiling: Tiling, pieces: [Piece], sizing: Sizing) {
       for at, piece in pieces key piece.letter {
         <PatchRect class="seam" patch={@patches[at]} fill="url(#pale-{piece.slot})"/>
       }
+      for at, part in parts key part.name() {
+        <BandRect class="seam part" band={@bands[at]} fill="url(#pale-{part.slot})"/>
+      }
       <g>
         for at, piece in pieces key piece.letter {
           <PatchRect class="cut-edge" patch={@patches[at].inset(-@allowance)}/>
         }
+        for at, part in parts key part.name() {
+          <BandRect class="cut-edge part" band={@bands[at].inset(-@allowance)}/>
+        }
       </g>
-      <Leaders pieces={@patches} labels={@labels}/>
+      <Leaders pieces={@patches + @spots} labels={@labels}/>
       for at, piece in pieces key piece.letter {
         <PieceLabel piece={piece} patch={@labels[at]} sizing={sizing}/>
+      }
+      for at, part in parts key part.name() {
+        <PartLabel part={part} patch={@labels[pieces.size + at]} sizing={sizing}/>
       }
     </svg>
     <figcaption>
@@ -53,6 +66,10 @@ fn label_side(piece: Patch) -> F64 {
   if piece.side >= full_label { full_label } else { (piece.side * 0.55).clamp(15.0, 34.0) }
 }
 
+fn name_side(spot: Patch) -> F64 {
+  if spot.side >= full_label { full_label } else { (spot.side * 0.9).clamp(22.0, 45.0) }
+}
+
 view PieceLabel(piece: Piece, patch: Patch, sizing: Sizing) {
   <g class="label" transform="translate({patch.center_x()} {patch.center_y()})">
     if patch.side >= full_label {
@@ -61,6 +78,19 @@ view PieceLabel(piece: Piece, patch: Patch, sizing: Sizing) {
       <text y="32" font-size="16">"#{piece.slot + 1}"</text>
     } else {
       <text font-size={patch.side} font-weight="700">{piece.letter}</text>
+    }
+  </g>
+}
+
+view PartLabel(part: Part, patch: Patch, sizing: Sizing) {
+  <g class="label part" transform="translate({patch.center_x()} {patch.center_y()})">
+    if patch.side >= full_label {
+      <text y="-31" font-size="32" font-weight="700">{part.name()}</text>
+      <text y="-2" font-size="20">"cut {sizing.ruler.number(part.cut_width)}"</text>
+      <text y="19" font-size="20">"× {sizing.ruler.number(part.cut_length)}"</text>
+      <text y="40" font-size="16">"#{part.slot + 1}"</text>
+    } else {
+      <text font-size={patch.side * lettering.name_size} font-weight="700">{part.name()}</text>
     }
   </g>
 }

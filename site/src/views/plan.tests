@@ -75,3 +75,36 @@ test "a cushion's wide allowances are on the paper, and clear of the caption" {
   expect edges.count(it => sheet.x <= it.x and it.x + it.width <= sheet.x + sheet.width) == 13
   expect edges.all(it => plan.y <= it.y and it.y + it.height <= plan.y + plan.height)
 }
+
+test "an exact quilt's plan has each part of its borders, with a label and a cut edge" {
+  tab = bred.first_pattern(samples.exactly(70, 90))
+  expect tab.texts(css(".scale-plan .part text")).join(" ")
+    == "L1 cut 10⅜ × 34½ #2 L2 cut 10⅜ × 34½ #2 R1 cut 10½ × 34½ #2 R2 cut 10½ × 34½ #2 T1 T2 T3 B1 B2 B3"
+
+  inch = 1000.0 / 90.0
+  pictured = reading.last_rects(tab, ".preview .picture", "part")
+  seams = reading.last_rects(tab, ".scale-plan svg", "seam.part")
+  edges = reading.last_rects(tab, ".scale-plan g", "cut-edge.part")
+  expect seams.size == 10
+  for at, seam in seams {
+    expect seam.fill == "url(#pale-1)" and seam.surrounds(pictured[at], 0.0)
+    expect edges[at].surrounds(seam, inch / 4.0)
+  }
+
+  largest = rect_at(tab, ".scale-plan .seam:first-of-type")
+  expect largest.in_inches((0.0, 10.0 * inch), inch) == "9.875 1 38.25 38.25"
+}
+
+test "an exact quilt prints at the scale that it states, borders and all" {
+  set_time_limit(120s)
+  tab = bred.first_pattern(samples.exactly(70, 90))
+  tab.resize(703, 1000)
+  tab.set_printing(true)
+  expect tab.has_text(css(".scale-plan"), "Scale 1:14 ")
+    and not tab.overflows_horizontally(css("html"))
+
+  // The right border starts 80 inches from the left one, and an inch of paper is 96 pixels.
+  boxes = tab.bounding_boxes(css(".scale-plan .seam.part"))
+  expect (boxes[2].x - boxes[0].x - 80.0 / 14.0 * 96.0).abs() < 0.1
+  expect boxes.all(it => 0.0 <= it.x and it.x + it.width <= 703.0)
+}

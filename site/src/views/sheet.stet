@@ -1,5 +1,6 @@
 // The pattern that's printed, and the panel beside it.
 import icons { Icon }
+import ../rules/border
 import ../rules/cutting
 import ../state/bench
 import ../state/preferences
@@ -13,6 +14,7 @@ import ./sewing_order { SewingOrder }
 import ./sizes { SizeControls }
 
 live pieces = cutting.pieces(bench.current, preferences.sizes)
+live parts = border.parts(bench.layout.tiling, preferences.sizes)
 
 // This is drawn even while it's off the screen, so the browser's own Print always gets the pattern.
 pub view Sheet(is_on_screen: Bool) {
@@ -22,7 +24,7 @@ pub view Sheet(is_on_screen: Bool) {
       <Caption tiling={bench.layout.tiling} sizing={preferences.sizes}/>
     </header>
     if @pieces is some(pieces) {
-      <ScalePlan tiling={bench.layout.tiling} pieces={pieces} sizing={preferences.sizes}/>
+      <ScalePlan tiling={bench.layout.tiling} pieces={pieces} parts={@parts} sizing={preferences.sizes}/>
       <CornerDetail sizing={preferences.sizes}/>
       <section>
         <h3>"Cutting list"</h3>
