@@ -1,6 +1,6 @@
 .piece, .named { display: inline-flex; align-items: center; gap: 0.5rem; vertical-align: middle; }
 .piece { font-weight: 700; }
-.cutting-list :global(:is(td, th)) { height: auto; padding-block: 0.25rem; background: white; }
+:is(.cutting-list, .border-list) :global(:is(td, th)) { height: auto; padding-block: 0.25rem; background: white; }
 
 /* At the usual size, ⅜ is too easily taken for ⅝. */
 b { font-size: 1.3em; }

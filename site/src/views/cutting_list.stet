@@ -1,6 +1,7 @@
-// The table of pieces to cut.
+// The tables of pieces to cut.
 import fields
 import extra/data_table { column }
+import ../rules/border { Part }
 import ../rules/cutting { Piece }
 import ../rules/fabric { Slot, Stash }
 import ../rules/ruler { Ruler }
@@ -34,4 +35,31 @@ pub view CuttingList(pieces: [Piece], stash: Stash, units: Ruler) {
       }
     }
   </data_table.Table>
+}
+
+// `part` is a position in the list of parts. The sizes are widths, which the columns sort by.
+pub data BorderLine { part: Int, cut: Int, finished: Int }
+pub BorderLine is fields.Fields
+
+pub view BorderList(parts: [Part], stash: Stash, units: Ruler) {
+  live lines = List.filled_by(parts.size, at => BorderLine { part: at, cut: parts[at].cut_width, finished: parts[at].width })
+
+  live columns = [
+    column("part", "Border"), column("fabric", "Fabric", sortable: false, has_data: false),
+    column("cut", "Cut strip"), column("finished", "Finished"),
+  ]
+  live table = data_table.table(@lines, line => "{line.part}", @columns, default_sort: "part")
+
+  <data_table.Table table={@table} label="Borders to cut" cards={false} class="border-list">
+    view cell(line, field) {
+      part = parts.get(line.part) else return
+      match field {
+        "part" => <span class="piece">"{part.name()}, {part.edge.name}"</span>
+        "fabric" => <span class="named"><Swatch slot={part.slot}/>{fabric.title(stash, part.slot)}</span>
+        "cut" => <b>{units.rectangle(part.cut_width, part.cut_length)}</b>
+        else => "{units.rectangle(part.width, part.length)}"
+      }
+    }
+  </data_table.Table>
+  <p class="muted">"A strip's second measure runs across the fabric, and along its border."</p>
 }

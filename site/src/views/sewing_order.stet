@@ -1,8 +1,9 @@
 // The steps for sewing the pieces together.
+import ../rules/border { Part }
 import ../rules/cutting { Piece }
 import ../rules/sewing
 
-pub view SewingOrder(pieces: [Piece]) {
+pub view SewingOrder(pieces: [Piece], parts: [Part]) {
   live steps = sewing.steps(pieces)
 
   <p class="muted">
@@ -15,5 +16,6 @@ pub view SewingOrder(pieces: [Piece]) {
     for at, step in @steps key at {
       <li class.partial={step is :begin(_, _)}>{step.instruction()}</li>
     }
+    for instruction in sewing.border_instructions(parts) { <li>{instruction}</li> }
   </ol>
 }

@@ -1,4 +1,6 @@
 import test_tabs { css }
+import ../rules/samples { exactly }
+import ../rules/sizing { Sizing }
 import ./bred { Bred, Wanted }
 
 with test_tabs
@@ -56,4 +58,27 @@ fn neighbors(ones: [Wanted], others: [Wanted]) -> List<Text> {
   ones.flat_map(
     one => others.filter(it => shared_length(one, it) > 0).map(it => one.letter + it.letter)
   )
+}
+
+// The first quilt's squares take ten steps.
+fn last_steps(sizes: Sizing) -> List<Text> {
+  bred.first_pattern(sizes).texts(css(".steps li"))[10..]
+}
+
+test "the steps end by joining the borders' parts, and adding left, right, top and bottom" {
+  expect last_steps(exactly(70, 90)) == [
+    "Join L1 to L2, end to end.",
+    "Join R1 to R2, end to end.",
+    "Join T1 to T2 to T3, end to end.",
+    "Join B1 to B2 to B3, end to end.",
+    "Add L1+L2 as the left border.",
+    "Add R1+R2 as the right border.",
+    "Add T1+T2+T3 as the top border.",
+    "Add B1+B2+B3 as the bottom border.",
+  ]
+}
+
+test "a border of one piece isn't joined, and one that has no room isn't added" {
+  expect last_steps(Sizing { ..exactly(66, 66), fabric_width: 108 * 8 })
+    == ["Add T1 as the top border.", "Add B1 as the bottom border."]
 }

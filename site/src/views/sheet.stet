@@ -6,7 +6,7 @@ import ../state/bench
 import ../state/preferences
 import ../state/stash
 import ./bolts { Bolts }
-import ./cutting_list { CuttingList }
+import ./cutting_list { BorderList, CuttingList }
 import ./finishing_list { FinishingList }
 import ./picture { Caption, Picture }
 import ./plan { CornerDetail, ScalePlan }
@@ -24,11 +24,19 @@ pub view Sheet(is_on_screen: Bool) {
       <Caption tiling={bench.layout.tiling} sizing={preferences.sizes}/>
     </header>
     if @pieces is some(pieces) {
-      <ScalePlan tiling={bench.layout.tiling} pieces={pieces} parts={@parts} sizing={preferences.sizes}/>
+      <ScalePlan
+        tiling={bench.layout.tiling}
+        pieces={pieces}
+        parts={@parts}
+        sizing={preferences.sizes}
+      />
       <CornerDetail sizing={preferences.sizes}/>
       <section>
         <h3>"Cutting list"</h3>
         <CuttingList pieces={pieces} stash={stash.fabrics} units={preferences.sizes.ruler}/>
+        if not @parts.is_empty() {
+          <BorderList parts={@parts} stash={stash.fabrics} units={preferences.sizes.ruler}/>
+        }
       </section>
       <section>
         <h3>"Fabric to buy"</h3>
@@ -36,7 +44,7 @@ pub view Sheet(is_on_screen: Bool) {
       </section>
       <section>
         <h3>"Sewing order"</h3>
-        <SewingOrder pieces={pieces}/>
+        <SewingOrder pieces={pieces} parts={@parts}/>
       </section>
       <section>
         <h3>"Finishing"</h3>
@@ -65,5 +73,7 @@ pub view PrintPanel() {
       "This layout is {tiling.width} by {tiling.height} units, and each unit is {sizes.ruler.length(sizes.scale(tiling))}. That's the largest that fits with every cut on a mark of your ruler, so no piece is rounded."
     </p>
   }
-  <div class="preview"><Picture quilt={bench.current} sizing={preferences.sizes} aria-hidden="true"/></div>
+  <div class="preview">
+    <Picture quilt={bench.current} sizing={preferences.sizes} aria-hidden="true"/>
+  </div>
 }

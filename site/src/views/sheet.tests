@@ -2,6 +2,8 @@ import colors
 import palette
 import random
 import test_tabs { BrowserTab, css, open_tab }
+import ../rules/quilt { Quilt }
+import ../rules/samples
 import ../rules/tape { marks_in }
 import ./bred { Bred }
 import ./reading { is_near, rect_at }
@@ -16,6 +18,10 @@ fn open_pattern() -> BrowserTab {
 
 fn cells(tab: BrowserTab, column: Int) -> List<Text> {
   tab.texts(css(".cutting-list tbody td:nth-child({column})"))
+}
+
+fn border_cells(tab: BrowserTab, column: Int) -> List<Text> {
+  tab.texts(css(".border-list tbody td:nth-child({column})"))
 }
 
 fn listed(tab: BrowserTab, column: Int) -> Text { cells(tab, column).join(", ") }
@@ -117,6 +123,22 @@ test "a bred quilt's size and cutting list are those of its picture" {
   (said, inset) = if is_metric { ("0.7 cm", "7") } else { ("⅜ in", "9.525") }
   expect marks_in(said) == allowance and tab.has_text(css(".corner"), "allowance of {said} on")
   expect tab.attribute(css(".corner .seam"), "d") == "M44 {inset}H{inset}V24"
+}
+
+test "the largest quilt's listed squares and parts add up to its exact size" {
+  tab = bred.pattern_of(Quilt(samples.twenty_four_squares()), samples.exactly(100, 108))
+  expect border_cells(tab, 1).join("; ")
+    == "L1, left; L2, left; L3, left; R1, right; R2, right; R3, right; T1, top; T2, top; T3, top; B1, bottom; B2, bottom; B3, bottom"
+  expect border_cells(tab, 2).all(it => it == "Midnight #2") and cells(tab, 1).size == 24
+
+  // Each piece loses four marks each way to its seams.
+  of_squares = cells(tab, 3).sum(it => (marks_in(it) - 4).pow(2))
+  of_parts = border_cells(tab, 3).sum(size => {
+    (width, some(length)) = size.cut_text(" × ") else panic("a size has two lengths")
+    (marks_in("{width} in") - 4) * (marks_in(length) - 4)
+  })
+
+  expect of_squares + of_parts == 100 * 8 * 108 * 8
 }
 
 test "a tall quilt's unit is set by its height" {
