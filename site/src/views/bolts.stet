@@ -1,24 +1,30 @@
 // How much of each fabric to buy, with a diagram of where its pieces are cut from.
+import ../rules/border { Area, Part }
 import ../rules/cutting { Piece }
 import ../rules/fabric { Stash }
 import ../rules/sizing { Sizing }
 import ../rules/yardage { Yardage, yardages }
-import ./frame { Frame, PatchRect }
+import ./frame { BandRect, Frame, PatchRect }
 import ./lettering { Leaders }
 
-pub view Bolts(pieces: [Piece], stash: Stash, sizing: Sizing) {
+pub view Bolts(pieces: [Piece], parts: [Part], stash: Stash, sizing: Sizing) {
   live ruler = sizing.ruler
 
   <p class="muted">
     "For fabric that's {@ruler.length(sizing.fabric_width)} wide between the selvages. Add a little for shrinkage. Backing and binding are extra, and are listed under Finishing."
   </p>
   <ul class="bolts">
-    for needed in yardages(pieces, sizing.fabric_width) key needed.slot {
+    for needed in yardages(pieces, parts, sizing.fabric_width) key needed.slot {
       <li>
         <p>
           <span>{fabric.title(stash, needed.slot)}</span> " " <b>{@ruler.to_buy(needed.length)}</b>
         </p>
         <Bolt needed={needed} sizing={sizing}/>
+        if not needed.strips.is_empty() {
+          <small class="muted">
+            "{@ruler.length(needed.squares_length)} for squares, and {@ruler.length(needed.length - needed.squares_length)} for borders."
+          </small>
+        }
         if needed.width > sizing.fabric_width {
           <small class="danger">
             "Needs wide fabric, of at least {@ruler.length(needed.width)}."
@@ -39,13 +45,34 @@ view Bolt(needed: Yardage, sizing: Sizing) {
     zoom: @zoom,
   }
 
-  live letters = needed.cuts.map(cut => cut.piece.letter).join(", ")
+  live names = needed.cuts.map(cut => cut.piece.letter) + needed.strips.map(it => it.part.name())
   live patches = needed.cuts.map(cut => @frame.patch(cut.place))
-  live labels = lettering.places(@patches, @frame, @patches.map(it => (it.side * 0.6).clamp(30.0, 52.0)))
+  live bands = needed.strips.map(it => @frame.band(Area {
+    left: 0,
+    top: it.top,
+    width: it.part.cut_length,
+    height: it.part.cut_width,
+  }))
+
+  // Thin strips lie close together, so each is labeled further along than the last.
+  live spots =
+    List.filled_by(@bands.size, at => @bands[at].spot(F64(at + 1) / F64(@bands.size + 1)))
+  live sides = @patches.map(it => (it.side * 0.6).clamp(30.0, 52.0))
+    + @spots.map(it => (it.side * 0.8).clamp(40.0, 70.0))
+  live labels = lettering.places(@patches + @spots, @frame, @sides)
   live height = lettering.height(@frame, @labels)
 
-  <svg viewBox="0 0 {@frame.width} {@height}" role="img" aria-label="Where to cut {@letters}">
+  <svg
+    viewBox="0 0 {@frame.width} {@height}"
+    role="img"
+    aria-label="Where to cut {@names.join(", ")}"
+  >
     <rect class="spare" width={@frame.width} height={@frame.height}/>
+    // The strips are drawn first, since any label may have to stand on one.
+    for at, band in @bands key at {
+      <BandRect class="cut-edge part" band={band} fill="url(#pale-{needed.slot})"/>
+      <BandRect class="seam part" band={band.inset(F64(sizing.allowance) * @zoom)}/>
+    }
     for at, cut in needed.cuts key cut.piece.letter {
       (patch, label) = (@patches[at], @labels[at])
       <g>
@@ -56,6 +83,12 @@ view Bolt(needed: Yardage, sizing: Sizing) {
         </text>
       </g>
     }
-    <Leaders pieces={@patches} labels={@labels}/>
+    for at, strip in needed.strips key strip.part.name() {
+      label = @labels[needed.cuts.size + at]
+      <text x={label.center_x()} y={label.center_y()} font-size={label.side * lettering.name_size}>
+        {strip.part.name()}
+      </text>
+    }
+    <Leaders pieces={@patches + @spots} labels={@labels}/>
   </svg>
 }

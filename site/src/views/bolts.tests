@@ -1,4 +1,5 @@
 import test_tabs { css, open_tab }
+import ../rules/samples
 import ../rules/tape { marks_in }
 import ./bred { Bred, Wanted }
 import ./reading { is_near, rect_at }
@@ -53,6 +54,26 @@ test "a fabric that's painted out isn't bought" {
   tab.click("Square 6, of side 8, in Blush #6")
   tab.click("Pattern")
   expect tab.texts(css(".bolts b")) == ["1½ yd", "⅞ yd", "1¼ yd", "⅝ yd", "⅝ yd"]
+}
+
+test "each part of a border takes its own strip, after that fabric's squares" {
+  tab = bred.first_pattern(samples.exactly(70, 90))
+  item = ".bolts li:nth-child(2)"
+  expect tab.texts(css("{item} p")) == ["Midnight #2 2⅝ yd"]
+  expect tab.texts(css(".bolts small")) == ["41⅜ in for squares, and 50¾ in for borders."]
+  expect tab.texts(css("{item} text")).join(" ") == "B H L1 L2 R1 R2 T1 T2 T3 B1 B2 B3"
+  expect reading.size_at(tab, "{item} .spare").in_inches((0.0, 0.0), 15.0) == "0 0 40 92.125"
+
+  // Each strip has a cut edge, and then a seam.
+  drawn = reading.last_rects(tab, "{item} svg", "part")
+  expect List.filled_by(10, at => drawn[2 * at].in_inches((0.0, 0.0), 15.0)) == [
+    "0 41.375 34.5 10.375", "0 51.75 34.5 10.375", "0 62.125 34.5 10.5", "0 72.625 34.5 10.5",
+    "0 83.125 30.5 1.5", "0 84.625 30.5 1.5", "0 86.125 30.5 1.5",
+    "0 87.625 30.5 1.5", "0 89.125 30.5 1.5", "0 90.625 30.5 1.5",
+  ]
+  for at in 0..10 {
+    expect drawn[2 * at].surrounds(drawn[2 * at + 1], 15.0 / 4.0)
+  }
 }
 
 test "a bred quilt's pieces fit on the fabric that it says to buy, with little left over" {

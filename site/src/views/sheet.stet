@@ -40,7 +40,7 @@ pub view Sheet(is_on_screen: Bool) {
       </section>
       <section>
         <h3>"Fabric to buy"</h3>
-        <Bolts pieces={pieces} stash={stash.fabrics} sizing={preferences.sizes}/>
+        <Bolts pieces={pieces} parts={@parts} stash={stash.fabrics} sizing={preferences.sizes}/>
       </section>
       <section>
         <h3>"Sewing order"</h3>
