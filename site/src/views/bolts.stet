@@ -59,7 +59,7 @@ view Bolt(needed: Yardage, sizing: Sizing) {
     List.filled_by(@bands.size, at => @bands[at].spot(F64(at + 1) / F64(@bands.size + 1)))
   live sides = @patches.map(it => (it.side * 0.6).clamp(30.0, 52.0))
     + @spots.map(it => (it.side * 0.8).clamp(40.0, 70.0))
-  live labels = lettering.places(@patches + @spots, @frame, @sides)
+  live labels = lettering.places(@patches + @spots, @bands, @frame, @sides)
   live height = lettering.height(@frame, @labels)
 
   <svg

@@ -72,6 +72,10 @@ pub fn Band.inset(self, margin: F64) -> Band {
   Band { left: @left + margin, top: @top + margin, width: @width - 2.0 * margin, height: @height - 2.0 * margin }
 }
 
+pub fn Band.overlaps(self, patch: Patch) -> Bool {
+  @left < patch.left + patch.side and patch.left < @left + @width and @top < patch.top + patch.side and patch.top < @top + @height
+}
+
 // The largest square that fits in the band. `along` runs from 0 at its start to 1 at its end.
 pub fn Band.spot(self, along: F64) -> Patch {
   side = min(@width, @height)

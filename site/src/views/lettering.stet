@@ -1,5 +1,5 @@
 // Finds room on a diagram for each piece's label.
-import ./frame { Frame, Patch }
+import ./frame { Band, Frame, Patch }
 
 // These all slant, so that a line can't be taken for a seam.
 const directions = [(1.0, -1.0), (-1.0, -1.0), (1.0, 1.0), (-1.0, 1.0)]
@@ -7,8 +7,9 @@ const directions = [(1.0, -1.0), (-1.0, -1.0), (1.0, 1.0), (-1.0, 1.0)]
 // A part's name has two characters, so its font is this much of its label's side.
 pub const name_size = 0.75
 
-// `sides` says how large each piece's label is. One that doesn't fit in its piece goes beside it.
-pub fn places(pieces: [Patch], frame: Frame, sides: [F64]) -> List<Patch> {
+// `sides` says how large each piece's label is. One that doesn't fit in its piece goes beside it,
+// and keeps off any of the `bands` that are too thin to hold it.
+pub fn places(pieces: [Patch], bands: [Band], frame: Frame, sides: [F64]) -> List<Patch> {
   var labels = List.filled_by(pieces.size, at => pieces[at].resized(sides[at]))
   var taken = List<Patch>(), specks = List<Patch>()
   for at, piece in pieces {
@@ -18,7 +19,8 @@ pub fn places(pieces: [Patch], frame: Frame, sides: [F64]) -> List<Patch> {
 
   for at, piece in pieces {
     if labels[at].side <= piece.side { continue }
-    labels[at] = free_place(labels[at], frame, taken, specks)
+    thin = bands.filter(band => min(band.width, band.height) < sides[at])
+    labels[at] = free_place(labels[at], frame, taken, specks, thin)
     taken.push(labels[at])
   }
 
@@ -28,7 +30,7 @@ pub fn places(pieces: [Patch], frame: Frame, sides: [F64]) -> List<Patch> {
 // Of the nearest free places, this is the one furthest from the specks, which are the pieces
 // that are too small for their labels. That keeps its line off them. There's always room below the
 // frame.
-fn free_place(label: Patch, frame: Frame, taken: [Patch], specks: [Patch]) -> Patch {
+fn free_place(label: Patch, frame: Frame, taken: [Patch], specks: [Patch], thin: [Band]) -> Patch {
   var distance = 1.5 * label.side
   loop {
     around = directions.map(((x, y)) => Patch {
@@ -37,7 +39,9 @@ fn free_place(label: Patch, frame: Frame, taken: [Patch], specks: [Patch]) -> Pa
       side: label.side,
     })
 
-    free = around.filter(place => taken.all(it => place.gap_to(it) >= label.side / 3.0))
+    free = around
+      .filter(place => taken.all(it => place.gap_to(it) >= label.side / 3.0))
+      .filter(place => not thin.any(band => band.overlaps(place)))
     if free.max_by(place => specks.sum(it => place.gap_to(it))) is some(best) { return best }
     distance += label.side / 2.0
   }

@@ -90,15 +90,19 @@ test "on both diagrams, each letter is clear of the rest, and in its piece or jo
   expect_readable(tab, ".scale-plan svg", seams, on_seams)
 }
 
-test "on both diagrams, no name of a thin border's part is printed over another label" {
+test "on both diagrams, no name of a thin border's part is printed over another label or a thin part" {
   set_time_limit(120s)
   tab = bred.first_pattern(each(samples.exactly(70, 90), Sizing {
     ..samples.exactly(66, 68),
     smallest: 4,
   }))
 
-  for labels in [".scale-plan .label", ".bolts text"] {
-    boxes = tab.bounding_boxes(css(labels))
+  for (diagram, label) in [(".scale-plan", ".label"), (".bolts", "text")] {
+    boxes = tab.bounding_boxes(css("{diagram} {label}"))
+    thin = tab.bounding_boxes(css("{diagram} .seam.part")).filter(it => it.height < 12.0)
+    middles =
+      boxes.filter(it => thin.any(part => part.overlaps(it))).map(it => it.y + it.height / 2.0)
+    expect thin.size >= 4 and not middles.any(y => thin.any(it => it.y <= y <= it.y + it.height))
     expect boxes.size == 9 + tab.count(css(".border-list tbody tr"))
     expect boxes.all(it => boxes.count(other => it.overlaps(other)) == 1)
   }

@@ -18,7 +18,7 @@ pub view ScalePlan(tiling: Tiling, pieces: [Piece], parts: [Part], sizing: Sizin
   live bands = parts.map(part => @frame.band(part.place))
   live spots = @bands.map(band => band.spot(0.5))
   live sides = @patches.map(label_side) + @spots.map(name_side)
-  live labels = lettering.places(@patches + @spots, @frame, @sides)
+  live labels = lettering.places(@patches + @spots, @bands, @frame, @sides)
 
   // The frame is 1000 units wide, and the drawing goes 20 past the cut edges on each side.
   live allowance = F64(sizing.allowance) * @frame.zoom
