@@ -37,25 +37,31 @@ pub view CuttingList(pieces: [Piece], stash: Stash, units: Ruler) {
   </data_table.Table>
 }
 
-// `part` is a position in the list of parts. The sizes are widths, which the columns sort by.
-pub data BorderLine { part: Int, cut: Int, finished: Int }
+// `at` is a position in the list of parts. The sizes are widths, which the columns sort by.
+pub data BorderLine { at: Int, name: Text, fabric: Text, cut: Int, finished: Int }
 pub BorderLine is fields.Fields
 
 pub view BorderList(parts: [Part], stash: Stash, units: Ruler) {
-  live lines = List.filled_by(parts.size, at => BorderLine { part: at, cut: parts[at].cut_width, finished: parts[at].width })
+  live lines = List.filled_by(parts.size, at => BorderLine {
+    at,
+    name: "{parts[at].name()}, {parts[at].edge.name}",
+    fabric: fabric.title(stash, parts[at].slot),
+    cut: parts[at].cut_width,
+    finished: parts[at].width,
+  })
 
   live columns = [
-    column("part", "Border"), column("fabric", "Fabric", sortable: false, has_data: false),
-    column("cut", "Cut strip"), column("finished", "Finished"),
+    column("name", "Border"), column("fabric", "Fabric"), column("cut", "Cut strip"),
+    column("finished", "Finished"),
   ]
-  live table = data_table.table(@lines, line => "{line.part}", @columns, default_sort: "part")
+  live table = data_table.table(@lines, line => line.name, @columns)
 
   <data_table.Table table={@table} label="Borders to cut" cards={false} class="border-list">
     view cell(line, field) {
-      part = parts.get(line.part) else return
+      part = parts.get(line.at) else return
       match field {
-        "part" => <span class="piece">"{part.name()}, {part.edge.name}"</span>
-        "fabric" => <span class="named"><Swatch slot={part.slot}/>{fabric.title(stash, part.slot)}</span>
+        "name" => <span class="piece">{line.name}</span>
+        "fabric" => <span class="named"><Swatch slot={part.slot}/>{line.fabric}</span>
         "cut" => <b>{units.rectangle(part.cut_width, part.cut_length)}</b>
         else => "{units.rectangle(part.width, part.length)}"
       }
