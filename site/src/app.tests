@@ -11,8 +11,10 @@ test "the page opens on Moroń's rectangle" {
 }
 
 test "every step fits a phone" {
+  set_time_limit(120s)
   tab = open_tab("/")
   tab.resize(360, 740)
+  if each(false, true) { tab.click("Exact size") }
   tab.click("Keep offspring 3")
   for step in Room.all {
     tab.click(step.label)

@@ -1,6 +1,7 @@
 // The choices that apply to every quilt.
 import storage
 import ../rules/breeding { Growth, Wishes }
+import ../rules/fabric { Slot }
 import ../rules/measure { Measure }
 import ../rules/ruler { Ruler }
 import ../rules/sizing { Marks, Sizing, lap_quilt }
@@ -21,6 +22,10 @@ pub fn wish_for_all_different(is_wanted: Bool) {
 pub fn set_length(length: Measure, marks: Marks) {
   @saved_sizing.change(it => length.set(edit it, marks))
 }
+
+pub fn set_exact(is_wanted: Bool) { @saved_sizing.change(it => it.is_exact = is_wanted) }
+
+pub fn set_border_fabric(slot: Slot) { @saved_sizing.change(it => it.border_slot = slot) }
 
 pub fn use_sizes(chosen: Sizing) { @saved_sizing.set(chosen) }
 

@@ -21,7 +21,9 @@ pub view Nursery() {
   </header>
   if bench.offspring.is_empty() {
     <p class="empty">
-      "None of the offspring could be sewn. Try a larger quilt, or allow smaller pieces."
+      "None of the offspring could be sewn. Try a larger quilt"
+      if preferences.sizes.is_exact { " or wider fabric" }
+      ", or allow smaller pieces."
     </p>
   } else {
     <ul class="litter">

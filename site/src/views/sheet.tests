@@ -125,6 +125,66 @@ test "a bred quilt's size and cutting list are those of its picture" {
   expect tab.attribute(css(".corner .seam"), "d") == "M44 {inset}H{inset}V24"
 }
 
+fn open_exact(width: Str, length: Str, units: Str = "Inches") -> BrowserTab {
+  tab = open_pattern()
+  tab.type("Units", units)
+  tab.click("Exact size")
+  tab.type("Width", width)
+  tab.type("Length", length)
+  tab
+}
+
+fn finishing_of(tab: BrowserTab) -> Text { tab.texts(css(".finishing dd")).join("; ") }
+
+// The values in one of the borders' columns, each with how many parts have it.
+fn tally(tab: BrowserTab, column: Int) -> Text {
+  sizes = border_cells(tab, column)
+  Set.of(sizes).keys().map(size => "{sizes.count(it => it == size)} of {size}").join(", ")
+}
+
+test "a quilt of 70 by 90 inches has the same pattern after a reload, and the other way round" {
+  set_time_limit(120s)
+  tab = open_exact("70 in", "90 in")
+  expect tab.texts(css(".pattern .caption > *")) == ["9 squares", "90 × 70 in", "All different"]
+  expect tab.has_text(css(".unit"), "each unit is 2⅛ in.")
+  expect tally(tab, 3) == "2 of 10⅜ × 34½ in, 2 of 10½ × 34½ in, 6 of 1½ × 30½ in"
+  expect tally(tab, 4) == "2 of 9⅞ × 34 in, 2 of 10 × 34 in, 6 of 1 × 30 in"
+  expect finishing_of(tab) == "98 × 78 in; 2 panels of 98 in, 5½ yd; 9 strips, ⅝ yd"
+
+  pattern = tab.texts(css(".pattern"))
+  tab.reload()
+  tab.click("Pattern")
+  expect tab.texts(css(".pattern")) == pattern
+  tab.type("Width", "90 in")
+  tab.type("Length", "70 in")
+  expect tab.texts(css(".pattern")) == pattern
+}
+
+test "an exact quilt that its squares fill lists no borders" {
+  tab = open_exact("64 in", "66 in")
+  expect tab.has_text(css(".unit"), "each unit is 2 in.") and tab.count(css(".part")) == 0
+  expect not tab.is_visible(css(".border-list")) and tab.count(css(".steps li")) == 10
+  tab.type("Width", "66 in")
+  expect tally(tab, 3) == "4 of 1½ × 33½ in"
+}
+
+test "a quilt of 90 by 100 inches has larger squares and fewer joins from wider fabric" {
+  tab = open_exact("90 in", "100 in")
+  expect cells(tab, 3)[0] == "38¾ in" and tab.count(css(".bolts .danger")) == 0
+  expect finishing_of(tab) == "108 × 98 in; 3 panels of 98 in, 8¼ yd; 11 strips, ⅞ yd"
+  tab.type("Fabric width", "108 in")
+  expect tally(tab, 3) == "2 of 5⅛ × 88½ in, 2 of 1½ × 100½ in"
+  expect finishing_of(tab) == "108 × 98 in; 1 panel of 98 in, 2¾ yd; 4 strips, ⅜ yd"
+}
+
+test "a quilt of 150 by 200 centimeters" {
+  tab = open_exact("150 cm", "200 cm", units: "Centimeters")
+  expect tab.has_text(css(".unit"), "each unit is 4.5 cm.")
+  expect tally(tab, 3) == "2 of 26.9 × 73.2 cm, 2 of 27 × 73.2 cm, 4 of 4.2 × 101.2 cm"
+  expect tally(tab, 4) == "2 of 25.7 × 72 cm, 2 of 25.8 × 72 cm, 4 of 3 × 100 cm"
+  expect finishing_of(tab) == "220 × 170 cm; 2 panels of 220 cm, 4.4 m; 8 strips, 0.6 m"
+}
+
 test "the largest quilt's listed squares and parts add up to its exact size" {
   tab = bred.pattern_of(Quilt(samples.twenty_four_squares()), samples.exactly(100, 108))
   expect border_cells(tab, 1).join("; ")

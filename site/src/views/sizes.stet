@@ -1,34 +1,65 @@
 // The controls for a quilt's size, and the warning when it's too small to sew.
+import ../rules/fabric
 import ../rules/measure { Measure }
 import ../rules/ruler { Ruler }
 import ../rules/sizing { Sizing }
 import ../state/bench
 import ../state/preferences
+import ../state/stash
 
 pub view SizeControls() {
-  live units = preferences.sizes.ruler
+  live sizes = preferences.sizes
 
   <div class="sizes" role="group" aria-label="Size">
-    for length in [Measure.longest, Measure.smallest, Measure.allowance, Measure.fabric_width] {
+    <label class="exact">
+      <input
+        type="checkbox"
+        role="switch"
+        checked={@sizes.is_exact}
+        on.change={preferences.set_exact(checked)}
+      />
+      "Exact size"
+    </label>
+    if @sizes.is_exact {
+      <LengthControl length={:width}/>
+      <LengthControl length={:length}/>
       <label>
-        {length.label}
-        <select
-          value={length.in_sizing(preferences.sizes)}
-          on.change={preferences.set_length(length, value)}
-        >
-          for marks in length.choices(@units) {
-            <option value={marks}>{@units.length(marks)}</option>
+        "Border fabric"
+        <select value={@sizes.border_slot} on.change={preferences.set_border_fabric(value)}>
+          for slot in 0..fabric.count {
+            <option value={slot}>{fabric.title(stash.fabrics, slot)}</option>
           }
         </select>
       </label>
+    } else {
+      <LengthControl length={:longest}/>
     }
+    <LengthControl length={:smallest} class="starts-row"/>
+    <LengthControl length={:allowance}/>
+    <LengthControl length={:fabric_width}/>
     <label>
       "Units"
-      <select value={@units} on.change={preferences.use_ruler(value)}>
+      <select value={@sizes.ruler} on.change={preferences.use_ruler(value)}>
         for choice in Ruler.all { <option value={choice.name}>{choice.label}</option> }
       </select>
     </label>
   </div>
+}
+
+view LengthControl(length: Measure, ...label) {
+  live units = preferences.sizes.ruler
+
+  <label ...>
+    {length.label}
+    <select
+      value={length.in_sizing(preferences.sizes)}
+      on.change={preferences.set_length(length, value)}
+    >
+      for marks in length.choices(@units) {
+        <option value={marks}>{@units.length(marks)}</option>
+      }
+    </select>
+  </label>
 }
 
 // Offspring can always be sewn, but the sizes may have changed since this one was picked.

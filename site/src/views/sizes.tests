@@ -184,3 +184,35 @@ test "sizes from before there was a fabric width open as they were, with the usu
   tab.reload()
   expect chosen_sizes(tab) == ["1500", "30", "7", "1370", "centimeters"]
 }
+
+fn exact_sizes(tab: BrowserTab) -> List<Text> {
+  ["Width", "Length", "Border fabric"].map(label => tab.value(label))
+}
+
+test "the switch starts off, and swaps the longest side for a bed's size and the second fabric" {
+  set_time_limit(120s)
+  (saved, shown) =
+    each(("", "560 720 1"), (older_inches, "560 720 1"), (older_centimeters, "1800 2300 1"))
+  tab = if saved.is_empty() { open_tab("/") } else { open_older_save(saved) }
+  before = chosen_sizes(tab)
+  expect not tab.is_checked("Exact size")
+  expect not ["Width", "Length", "Border fabric"].any(label => tab.is_visible(label))
+  tab.click("Exact size")
+  expect exact_sizes(tab).join(" ") == shown and not tab.is_visible("Longest side, at most")
+  tab.click("Exact size")
+  expect chosen_sizes(tab) == before and tab.count(css(".part")) == 0
+}
+
+test "an exact size that two tabs both work on is shared, converted and kept" {
+  set_time_limit(120s)
+  (tab, other) = (open_tab("/"), open_tab("/"))
+  tab.click("Exact size")
+  other.type("Width", "60 in")
+  tab.type("Length", "80 in")
+  other.type("Border fabric", "Spruce #5")
+  tab.type("Units", "Centimeters")
+  other.reload()
+  expect exact_sizes(other) == ["1500", "2050", "4"]
+  expect Set.of(reading.last_rects(other, ".stage .picture", "part").map(it => it.fill)).keys()
+    == ["url(#fabric-4)"]
+}
