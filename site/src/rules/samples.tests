@@ -92,7 +92,13 @@ pub fn exactly(width: Int, length: Int) -> Sizing {
 // Any exact size that the controls offer, on either ruler.
 pub fn any_exact_size(seed: Int) -> Sizing {
   var rng = random.new(seed)
-  var drawn = Sizing { ..lap_quilt, ruler: Ruler.all[rng.below(2)], is_exact: true, border_slot: rng.below(6) }
+  var drawn = Sizing {
+    ..lap_quilt,
+    ruler: Ruler.all[rng.below(2)],
+    is_exact: true,
+    border_slot: rng.below(6),
+  }
+
   for length in Measure.all {
     choices = length.choices(drawn.ruler)
     length.set(edit drawn, choices[rng.below(choices.size)])

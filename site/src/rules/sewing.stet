@@ -90,7 +90,9 @@ pub fn border_instructions(parts: [Part]) -> List<Text> {
   for edge in Edge.all {
     names = parts.filter(it => it.edge == edge).map(it => it.name())
     if names.size > 1 { joining.push("Join {names.join(" to ")}, end to end.") }
-    if names.size > 0 { adding.push("Add {names.join("+")} as the {edge.name} border.") }
+    if names.size > 0 {
+      adding.push("Add {names.join("+")} as the {edge.name} border.")
+    }
   }
 
   joining + adding

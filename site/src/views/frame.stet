@@ -17,9 +17,12 @@ pub data Band { left: F64, top: F64, width: F64, height: F64 }
 
 // The frame of the squares, measured in the tiling's units.
 pub fn Frame.new(tiling: Tiling, sizing: Sizing) -> Frame {
-  if not sizing.is_exact or not sizing.can_sew(tiling) { return centered(tiling.width, tiling.height) }
+  if not sizing.is_exact or not sizing.can_sew(tiling) {
+    return centered(tiling.width, tiling.height)
+  }
 
-  Band { left, top, width, height } = Frame.whole(tiling, sizing).band(border.middle(tiling, sizing))
+  Band { left, top, width, height } =
+    Frame.whole(tiling, sizing).band(border.middle(tiling, sizing))
   Frame { left, top, width, height, zoom: width / F64(tiling.width) }
 }
 
@@ -47,7 +50,12 @@ pub fn Frame.patch(self, square: Square) -> Patch {
 }
 
 pub fn Frame.band(self, area: Area) -> Band {
-  Band { left: @x(area.left), top: @y(area.top), width: F64(area.width) * @zoom, height: F64(area.height) * @zoom }
+  Band {
+    left: @x(area.left),
+    top: @y(area.top),
+    width: F64(area.width) * @zoom,
+    height: F64(area.height) * @zoom,
+  }
 }
 
 pub fn Patch.center_x(self) -> F64 { @left + @side / 2.0 }
@@ -69,11 +77,19 @@ pub fn Patch.gap_to(self, other: Patch) -> F64 {
 }
 
 pub fn Band.inset(self, margin: F64) -> Band {
-  Band { left: @left + margin, top: @top + margin, width: @width - 2.0 * margin, height: @height - 2.0 * margin }
+  Band {
+    left: @left + margin,
+    top: @top + margin,
+    width: @width - 2.0 * margin,
+    height: @height - 2.0 * margin,
+  }
 }
 
 pub fn Band.overlaps(self, patch: Patch) -> Bool {
-  @left < patch.left + patch.side and patch.left < @left + @width and @top < patch.top + patch.side and patch.top < @top + @height
+  @left < patch.left + patch.side
+    and patch.left < @left + @width
+    and @top < patch.top + patch.side
+    and patch.top < @top + @height
 }
 
 // The largest square that fits in the band. `along` runs from 0 at its start to 1 at its end.
