@@ -14,6 +14,11 @@ pub table Edge | label: Str {
 // A rectangle on the finished quilt, in marks from its top left corner.
 pub data Area { left: Size, top: Size, width: Size, height: Size }
 
+// Whether the area covers the cell, one mark square, whose top left corner is at (x, y).
+pub spec fn Area.covers(self, x: Int, y: Int) -> Bool {
+  @left <= x < @left + @width and @top <= y < @top + @height
+}
+
 // A border's parts are numbered from 1, from its top or its left. A part's `length` runs along its
 // border, and is cut across the fabric. That and `width` are finished sizes, in marks.
 pub data Part {
@@ -32,6 +37,12 @@ pub fn Part.name(self) -> Text { "{@edge.label[..1]}{@number}" }
 
 // Where the squares lie. Opposite borders share the rest, and an odd mark goes right or below.
 pub fn middle(tiling: Tiling, sizing: Sizing) -> Area {
+  spec whole = sizing.extent(tiling)
+  claim result.width == tiling.width * sizing.scale(tiling)
+  claim result.height == tiling.height * sizing.scale(tiling)
+  claim result.left <= whole.0 - result.left - result.width <= result.left + 1
+  claim result.top <= whole.1 - result.top - result.height <= result.top + 1
+
   (across, down) = sizing.extent(tiling)
   scale = sizing.scale(tiling)
   (width, height) = (tiling.width * scale, tiling.height * scale)
@@ -51,19 +62,78 @@ pub fn area(tiling: Tiling, sizing: Sizing) -> Int {
 
 // There are none unless the quilt is exact, and can be sewn.
 pub fn parts(tiling: Tiling, sizing: Sizing) -> List<Part> {
+  claim if not sizing.is_exact or not sizing.can_sew(tiling) { result.is_empty() }
+  claim every part in result { is_cut_to_fit(part, sizing) }
+  claim if has_room_to_join(sizing) {
+    every part in result {
+      part.width >= sizing.smallest and part.length >= sizing.smallest
+    }
+  }
+
+  // Each cell around the squares is in just one part, and no other cell is in any.
+  spec whole = sizing.extent(tiling)
+  claim if sizing.is_exact and sizing.can_sew(tiling) {
+    every x: Int {
+      every y: Int {
+        result.count(it => it.place.covers(x, y))
+          == Int(0 <= x < whole.0 and 0 <= y < whole.1 and not middle(tiling, sizing).covers(x, y))
+      }
+    }
+  }
+
   if not sizing.is_exact or not sizing.can_sew(tiling) { return [] }
 
   (across, down) = sizing.extent(tiling)
   Area { left, top, width, height } = middle(tiling, sizing)
   (right, bottom) = (left + width, top + height)
+
+  // The quilt is at least as large as one square, and no border is thinner than the smallest piece.
+  prove width >= sizing.smallest and height >= sizing.smallest
+  prove (left == 0 and across == right) or left >= sizing.smallest
+  prove (top == 0 and down == bottom) or top >= sizing.smallest
+
   divide(:left, Area { left: 0, top, width: left, height }, sizing)
     + divide(:right, Area { left: right, top, width: across - right, height }, sizing)
     + divide(:top, Area { left: 0, top: 0, width: across, height: top }, sizing)
     + divide(:bottom, Area { left: 0, top: bottom, width: across, height: down - bottom }, sizing)
 }
 
+// It's cut within the border fabric's width, and once its seams are taken in, it fills its place.
+pub spec fn is_cut_to_fit(part: Part, sizing: Sizing) -> Bool {
+  lies = if part.edge is :left | :right {
+    (part.width, part.length)
+  } else {
+    (part.length, part.width)
+  }
+
+  (part.place.width, part.place.height) == lies
+    and part.cut_width == sizing.allowance + part.width + sizing.allowance
+    and part.cut_length == sizing.allowance + part.length + sizing.allowance
+    and part.cut_length <= sizing.fabric_width
+    and part.slot == sizing.border_slot
+}
+
+// Half of the longest strip isn't too small to sew. That's true of all the sizes on offer.
+spec fn has_room_to_join(sizing: Sizing) -> Bool {
+  sizing.fabric_width - 2 * sizing.allowance >= 2 * sizing.smallest
+}
+
 // Divides one border into the fewest parts that fit across the fabric.
 fn divide(edge: Edge, whole: Area, sizing: Sizing) -> List<Part> {
+  claim every part in result { is_cut_to_fit(part, sizing) }
+  claim if has_room_to_join(sizing) {
+    every part in result {
+      min(part.width, part.length) >= min(sizing.smallest, min(whole.width, whole.height))
+    }
+  }
+
+  claim if whole.width == 0 or whole.height == 0 { result.is_empty() }
+  claim every x: Int {
+    every y: Int {
+      result.count(it => it.place.covers(x, y)) == Int(whole.covers(x, y))
+    }
+  }
+
   is_upright = edge is :left | :right
   (width, length) = if is_upright {
     (whole.width, whole.height)
@@ -74,8 +144,18 @@ fn divide(edge: Edge, whole: Area, sizing: Sizing) -> List<Part> {
   if width == 0 { return [] }
 
   seams = 2 * sizing.allowance
+  lengths = shares(length, sizing.fabric_width - seams)
   var made = List<Part>(), done = 0
-  for at, share in shares(length, sizing.fabric_width - seams) {
+  for at, share in lengths {
+    invariant done == lengths[..at].sum()
+    invariant every x: Int {
+      every y: Int {
+        made.count(it => it.place.covers(x, y)) == Int(
+          whole.covers(x, y) and done > if is_upright { y - whole.top } else { x - whole.left }
+        )
+      }
+    }
+
     place = if is_upright {
       Area { ..whole, top: whole.top + done, height: share }
     } else {
@@ -101,6 +181,13 @@ fn divide(edge: Edge, whole: Area, sizing: Sizing) -> List<Part> {
 
 // The fewest lengths of up to `most` that make `total`, as equal as they can be, longer first.
 fn shares(total: Size, most: Size) -> List<Size> {
+  claim result.sum() == total
+  claim every share in result { share <= most and (share == total or 2 * share >= most) }
+  claim (result.size - 1) * most < total
+  claim every later in 0..result.size {
+    every earlier in 0..later { result[later] <= result[earlier] <= result[later] + 1 }
+  }
+
   count = total.ceil_div(most)
   List.filled_by(count, at => total / count + Int(at < total % count))
 }

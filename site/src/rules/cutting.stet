@@ -20,10 +20,9 @@ pub fn pieces(quilt: Quilt, sizing: Sizing) -> List<Piece>? {
   }
 
   // Once its seams are taken in, no piece is too small for the quilter or too large for the quilt.
+  spec most = if sizing.is_exact { min(sizing.width, sizing.length) } else { sizing.longest }
   claim if result is some(listed) {
-    every piece in listed {
-      sizing.smallest <= piece.cut - 2 * sizing.allowance <= sizing.longest
-    }
+    every piece in listed { sizing.smallest <= piece.cut - 2 * sizing.allowance <= most }
   }
 
   claim if result is some(listed) { are_lettered_by_size(listed) }

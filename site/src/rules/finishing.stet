@@ -15,6 +15,7 @@ table margins(ruler: Ruler) -> Margins {
 // Pieces that are all the fabric's full width. Each takes `each` marks along the bolt.
 pub data Widths { count: Size, each: Size }
 
+// How much fabric they take.
 pub fn Widths.length(self) -> Int { @count * @each }
 
 pub fn batting(across: Size, down: Size, ruler: Ruler) -> (Size, Size) {
@@ -31,6 +32,7 @@ pub fn backing(across: Size, down: Size, sizing: Sizing) -> Widths {
   // The panels cover the batting. No others that do take less fabric, or as little in fewer panels.
   spec needed = batting(across, down, sizing.ruler)
   claim covers(result, needed.0, needed.1, sizing)
+  claim result.length() * sizing.fabric_width >= needed.0 * needed.1
   claim every other: Widths {
     if covers(other, needed.0, needed.1, sizing) {
       result.length() < other.count * other.each
@@ -58,6 +60,9 @@ spec fn joined_width(panels: Int, sizing: Sizing) -> Int {
 }
 
 fn panels_to_span(span: Size, sizing: Sizing) -> Size {
+  require sizing.fabric_width > margins(sizing.ruler).join
+  claim every count: Size { (joined_width(count, sizing) >= span) == (count >= result) }
+
   join = margins(sizing.ruler).join
   (span - join).ceil_div(sizing.fabric_width - join)
 }
@@ -70,7 +75,6 @@ pub fn binding(across: Size, down: Size, sizing: Sizing) -> Widths {
   claim result.each == if sizing.ruler == :inches { 20 } else { 65 }
   claim result.count * (sizing.fabric_width - result.each) >= needed
   claim (result.count - 1) * (sizing.fabric_width - result.each) < needed
-  claim result.length() == result.count * result.each
 
   Margins { strip, tail, .. } = margins(sizing.ruler)
   Widths { count: (2 * (across + down) + tail).ceil_div(sizing.fabric_width - strip), each: strip }

@@ -65,11 +65,25 @@ pub fn Sizing.scale(self, tiling: Tiling) -> Size {
   claim result == 0 or allows(self, tiling, result)
   claim every unit: Size { unit <= result or not allows(self, tiling, unit) }
 
-  if not @is_exact { return @longest / max(tiling.width, tiling.height) }
+  if @is_exact { @exact_scale(tiling) } else { @longest / max(tiling.width, tiling.height) }
+}
+
+fn Sizing.exact_scale(self, tiling: Tiling) -> Size {
+  require @is_exact
+  claim result == 0 or allows(self, tiling, result)
+  claim every unit: Size { unit <= result or not allows(self, tiling, unit) }
 
   (across, down) = @exact_extent(tiling)
   on_fabric = (@fabric_width - 2 * @allowance) / tiling.largest_side()
   on_quilt = min(across / tiling.width, down / tiling.height)
+  prove every unit: Size {
+    if unit >= 1 and allows(self, tiling, unit) { unit <= on_fabric }
+  }
+
+  prove every unit: Size {
+    if allows(self, tiling, unit) { unit <= on_quilt }
+  }
+
   for unit in reverse 1..=min(on_fabric, on_quilt) {
     if @can_fill(across - unit * tiling.width) and @can_fill(down - unit * tiling.height) {
       return unit

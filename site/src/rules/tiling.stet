@@ -45,6 +45,9 @@ pub fn Tiling.smallest_side(self) -> Size {
 }
 
 pub fn Tiling.largest_side(self) -> Size {
+  claim every square in @squares { square.side <= result }
+  claim any square in @squares { square.side == result }
+
   @squares.map(it => it.side).max() else panic("a tiling has at least one square")
 }
 
