@@ -75,6 +75,15 @@ pub fn breed(parent: Layout, sizing: Sizing, wishes: Wishes, seed: Int) -> Litte
     }
   }
 
+  // That's because the wishes are the first part of a rank.
+  prove every later in 0..sewable.size {
+    every earlier in 0..later {
+      if meets(wishes, sewable[later].tiling, parent.tiling) {
+        meets(wishes, sewable[earlier].tiling, parent.tiling)
+      }
+    }
+  }
+
   prove every it in found {
     if sizing.can_sew(it.tiling) { sewable.has(it) }
   }

@@ -34,9 +34,6 @@ pub proof fn pieces_sew_up_exactly(
   prove pieces.count(
     it => is_sewn_over(it, x - middle.left, y - middle.top, unit, sizing.allowance)
   ) == Int(middle.covers(x, y))
-  prove sizing.can_sew(tiling)
-  prove parts.count(it => it.place.covers(x, y))
-    == Int(x < whole.0 and y < whole.1 and not middle.covers(x, y))
 }
 
 // Each cell of marks lies in one cell of units, and the tiling has one square over that.
@@ -54,8 +51,6 @@ proof fn squares_fill_the_middle(
   claim pieces.count(it => is_sewn_over(it, x, y, unit, sizing.allowance))
     == Int(0 <= x < tiling.width * unit and 0 <= y < tiling.height * unit)
 
-  each_cell_has_one_square(tiling, 0, 0)
-  prove unit >= 1
   spec column = x.floor_div(unit)
   spec row = y.floor_div(unit)
   prove every it in pieces {
@@ -65,6 +60,7 @@ proof fn squares_fill_the_middle(
     scales(y, unit, it.square.top, it.square.side)
   }
 
+  // The whole rectangle scales as each square does.
   scales(x, unit, 0, tiling.width)
   scales(y, unit, 0, tiling.height)
   each_cell_has_one_square(tiling, column, row)

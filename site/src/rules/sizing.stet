@@ -76,9 +76,6 @@ fn Sizing.exact_scale(self, tiling: Tiling) -> Size {
   (across, down) = @exact_extent(tiling)
   on_fabric = (@fabric_width - 2 * @allowance) / tiling.largest_side()
   on_quilt = min(across / tiling.width, down / tiling.height)
-  prove every unit: Size {
-    if unit >= 1 and allows(self, tiling, unit) { unit <= on_fabric }
-  }
 
   prove every unit: Size {
     if allows(self, tiling, unit) { unit <= on_quilt }
