@@ -71,6 +71,9 @@ pub view PrintPanel() {
     (tiling, sizes) = (bench.layout.tiling, preferences.sizes)
     <p class="unit muted">
       "This layout is {tiling.width} by {tiling.height} units, and each unit is {sizes.ruler.length(sizes.scale(tiling))}. That's the largest that fits with every cut on a mark of your ruler, so no piece is rounded."
+      if sizes.is_exact {
+        " Each square also has to fit your fabric's width, and no border can be under your smallest piece."
+      }
     </p>
   }
   <div class="preview">

@@ -171,6 +171,7 @@ test "an exact quilt that its squares fill lists no borders" {
 test "a quilt of 90 by 100 inches has larger squares and fewer joins from wider fabric" {
   tab = open_exact("90 in", "100 in")
   expect cells(tab, 3)[0] == "38¾ in" and tab.count(css(".bolts .danger")) == 0
+  expect tab.has_text(css(".unit"), "has to fit your fabric's width")
   expect finishing_of(tab) == "108 × 98 in; 3 panels of 98 in, 8¼ yd; 11 strips, ⅞ yd"
   tab.type("Fabric width", "108 in")
   expect tally(tab, 3) == "2 of 5⅛ × 88½ in, 2 of 1½ × 100½ in"
