@@ -1,5 +1,6 @@
 // The borders that bring an exact quilt out to its size, and the parts that they're joined from.
 import ./fabric { Slot }
+import ./ruler { Ruler }
 import ./sizing { Sizing }
 import ./tiling { Tiling }
 
@@ -11,6 +12,13 @@ pub table Edge | label: Str {
   bottom       | "Bottom"
 }
 
+// An inner border goes round the squares, and the outer one goes round that. A quilt that has just
+// one has the outer, so that one's names have no prefix.
+pub table Ring | initial: Str | prefix: Str {
+  inner        | "I"          | "inner "
+  outer        | ""           | ""
+}
+
 // A rectangle on the finished quilt, in marks from its top left corner.
 pub data Area { left: Size, top: Size, width: Size, height: Size }
 
@@ -19,9 +27,14 @@ pub spec fn Area.covers(self, x: Int, y: Int) -> Bool {
   @left <= x < @left + @width and @top <= y < @top + @height
 }
 
+pub fn Area.right(self) -> Int { @left + @width }
+
+pub fn Area.bottom(self) -> Int { @top + @height }
+
 // A border's parts are numbered from 1, from its top or its left. A part's `length` runs along its
 // border, and is cut across the fabric. That and `width` are finished sizes, in marks.
 pub data Part {
+  ring: Ring,
   edge: Edge,
   number: Int,
   slot: Slot,
@@ -32,8 +45,8 @@ pub data Part {
   cut_length: Size,
 }
 
-// Such as "L1". The number tells it from a square's letter.
-pub fn Part.name(self) -> Text { "{@edge.label[..1]}{@number}" }
+// Such as "L1" or "IL1". The number tells it from a square's letter.
+pub fn Part.name(self) -> Text { "{@ring.initial}{@edge.label[..1]}{@number}" }
 
 // Where the squares lie. Opposite borders share the rest, and an odd mark goes right or below.
 pub fn middle(tiling: Tiling, sizing: Sizing) -> Area {
@@ -84,7 +97,8 @@ pub fn parts(tiling: Tiling, sizing: Sizing) -> List<Part> {
   if not sizing.is_exact or not sizing.can_sew(tiling) { return [] }
 
   (across, down) = sizing.extent(tiling)
-  Area { left, top, width, height } = middle(tiling, sizing)
+  squares = middle(tiling, sizing)
+  Area { left, top, width, height } = squares
   (right, bottom) = (left + width, top + height)
 
   // The quilt is at least as large as one square, and no border is thinner than the smallest piece.
@@ -92,13 +106,49 @@ pub fn parts(tiling: Tiling, sizing: Sizing) -> List<Part> {
   prove (left == 0 and across == right) or left >= sizing.smallest
   prove (top == 0 and down == bottom) or top >= sizing.smallest
 
-  divide(:left, Area { left: 0, top, width: left, height }, sizing)
-    + divide(:right, Area { left: right, top, width: across - right, height }, sizing)
-    + divide(:top, Area { left: 0, top: 0, width: across, height: top }, sizing)
-    + divide(:bottom, Area { left: 0, top: bottom, width: across, height: down - bottom }, sizing)
+  quilt = Area { left: 0, top: 0, width: across, height: down }
+  inner_slot =
+    sizing.inner_slot else return surround(:outer, sizing.border_slot, squares, quilt, sizing)
+
+  (before, above) = (inner_width(left, sizing), inner_width(top, sizing))
+  framed = Area {
+    left: left - before,
+    top: top - above,
+    width: before + width + inner_width(across - right, sizing),
+    height: above + height + inner_width(down - bottom, sizing),
+  }
+
+  surround(:inner, inner_slot, squares, framed, sizing)
+    + surround(:outer, sizing.border_slot, framed, quilt, sizing)
 }
 
-// It's cut within the border fabric's width, and once its seams are taken in, it fills its place.
+// An inch, or 2.5 cm.
+pub table usual_inner_width(units: Ruler) -> Size {
+  :inches      => 8
+  :centimeters => 25
+}
+
+// How much of a border that's `room` wide goes to the inner one. Neither strip may finish under the
+// smallest piece, so it widens to that, and takes all of a border that has no room for both.
+fn inner_width(room: Size, sizing: Sizing) -> Size {
+  wanted = max(usual_inner_width(sizing.ruler), sizing.smallest)
+  if room - wanted >= sizing.smallest { wanted } else { room }
+}
+
+// The four borders that bring `inside` out to `outside`. The top and the bottom take the corners.
+fn surround(ring: Ring, slot: Slot, inside: Area, outside: Area, sizing: Sizing) -> List<Part> {
+  left = Area { ..inside, left: outside.left, width: inside.left - outside.left }
+  right = Area { ..inside, left: inside.right(), width: outside.right() - inside.right() }
+  top = Area { ..outside, height: inside.top - outside.top }
+  bottom = Area { ..outside, top: inside.bottom(), height: outside.bottom() - inside.bottom() }
+
+  divide(ring, :left, slot, left, sizing)
+    + divide(ring, :right, slot, right, sizing)
+    + divide(ring, :top, slot, top, sizing)
+    + divide(ring, :bottom, slot, bottom, sizing)
+}
+
+// It's cut within its own fabric's width, and once its seams are taken in, it fills its place.
 pub spec fn is_cut_to_fit(part: Part, sizing: Sizing) -> Bool {
   lies = if part.edge is :left | :right {
     (part.width, part.length)
@@ -110,7 +160,8 @@ pub spec fn is_cut_to_fit(part: Part, sizing: Sizing) -> Bool {
     and part.cut_width == sizing.allowance + part.width + sizing.allowance
     and part.cut_length == sizing.allowance + part.length + sizing.allowance
     and part.cut_length <= sizing.fabric_width
-    and part.slot == sizing.border_slot
+    and some(part.slot)
+      == if part.ring == :inner { sizing.inner_slot } else { some(sizing.border_slot) }
 }
 
 // Half of the longest strip isn't too small to sew. That's true of all the sizes on offer.
@@ -119,7 +170,7 @@ spec fn has_room_to_join(sizing: Sizing) -> Bool {
 }
 
 // Divides one border into the fewest parts that fit across the fabric.
-fn divide(edge: Edge, whole: Area, sizing: Sizing) -> List<Part> {
+fn divide(ring: Ring, edge: Edge, slot: Slot, whole: Area, sizing: Sizing) -> List<Part> {
   claim every part in result { is_cut_to_fit(part, sizing) }
   claim if has_room_to_join(sizing) {
     every part in result {
@@ -163,9 +214,10 @@ fn divide(edge: Edge, whole: Area, sizing: Sizing) -> List<Part> {
     }
 
     made.push(Part {
+      ring,
       edge,
       number: at + 1,
-      slot: sizing.border_slot,
+      slot,
       place,
       width,
       length: share,

@@ -1,4 +1,4 @@
-import ./samples { exactly }
+import ./samples { exactly, with_linen }
 import ./sizing { lap_quilt }
 
 // Each of the first quilt's parts, with its size as it's cut.
@@ -36,6 +36,52 @@ test "a border as long as the fabric is wide has no room for its allowances" {
   expect cut(exactly(40, 40)).ends_with("T1 2½×20½, T2 2½×20½, B1 2½×20½, B2 2½×20½")
 }
 
+test "an inner border takes the inch that's nearest the squares, and comes first" {
+  expect cut(with_linen(90, 100))
+    == "IL1 1½×34½, IL2 1½×34½, IR1 1½×34½, IR2 1½×34½, "
+      + "IT1 1½×36⅝, IT2 1½×36½, IB1 1½×36⅝, IB2 1½×36½, "
+      + "L1 14⅜×35½, L2 14⅜×35½, R1 14½×35½, R2 14½×35½, "
+      + "T1 10½×33⅞, T2 10½×33⅞, T3 10½×33¾, B1 10½×33⅞, B2 10½×33⅞, B3 10½×33¾"
+}
+
+test "a side with no border gets no inner border" {
+  expect cut(with_linen(64, 72))
+    == "IL1 1½×32½, IL2 1½×32½, IR1 1½×32½, IR2 1½×32½, "
+      + "L1 2½×32½, L2 2½×32½, R1 2½×32½, R2 2½×32½"
+  expect cut(with_linen(64, 66)) == "" and cut(Sizing { ..lap_quilt, inner_slot: 3 }) == ""
+}
+
+test "an outer border is longer than the inner one, so it can need a join that the inner doesn't" {
+  sizing = Sizing { ..with_linen(56, 58), fabric_width: 54 * 8 }
+  expect sizing.scale(samples.nine_squares().tiling) == 13
+  expect cut(sizing).starts_with("IL1 1½×52½, IR1 1½×52½, IT1 ")
+  expect cut(sizing).contains(", L1 1⅝×27½, L2 1⅝×27½, R1 1¾×27½, R2 1¾×27½, ")
+}
+
+// The finished width of each of the first quilt's borders.
+fn widths(sizing: Sizing) -> Text {
+  firsts = parts(samples.nine_squares().tiling, sizing).filter(it => it.number == 1)
+  firsts.map(it => "{it.name()} {sizing.ruler.number(it.width)}").join(", ")
+}
+
+test "a border of just an inch is all inner" {
+  expect widths(with_linen(70, 90)) == "IL1 1, IR1 1, IT1 1, IB1 1, L1 8⅞, R1 9"
+}
+
+test "an inner border is never under the smallest piece" {
+  expect widths(Sizing { ..with_linen(90, 100), smallest: 16 })
+    == "IL1 2, IR1 2, IT1 2, IB1 2, L1 12⅞, R1 13, T1 9, B1 9"
+}
+
+test "an inner border takes all of a side where the rest would be under the smallest piece" {
+  // The left has 1⅞ inches of room, the right has 2, and the top and the bottom have 1.
+  expect widths(with_linen(70, 74)) == "IL1 1⅞, IR1 1, IT1 1, IB1 1, R1 1"
+}
+
+test "an inner border is no wider than the border that it's part of" {
+  expect widths(Sizing { ..with_linen(70, 72), smallest: 4 }) == "IL1 ⅞, IR1 1, IT1 1, IB1 1"
+}
+
 // The ticket's rule, tried one unit at a time, on a quilt that's `across` by `down`.
 fn slow_unit(tiling: Tiling, sizing: Sizing, across: Int, down: Int) -> Int {
   var best = 0
@@ -59,9 +105,23 @@ fn slow_lengths(total: Int, sizing: Sizing) -> List<Int> {
   panic("one mark fits any fabric")
 }
 
-test "any layout at any exact size has the unit and the parts of a slow model" (seed: u32) {
+// The first width, from an inch up, that leaves no strip too thin. There's none if the border is
+// under an inch.
+fn slow_inner(room: Int, sizing: Sizing) -> Int {
+  if sizing.inner_slot is none { return 0 }
+  for width in (if sizing.ruler == :inches { 8 } else { 25 })..=room {
+    if [width, room - width].all(it => it == 0 or it >= sizing.smallest) { return width }
+  }
+
+  room
+}
+
+test "any layout at any exact size has the unit and the parts of a slow model" (
+  seed: u32,
+  inner_slot: Slot?,
+) {
   tiling = samples.wandered(samples.nine_squares(), seed, 6).tiling
-  sizing = samples.any_exact_size(seed)
+  sizing = Sizing { ..samples.any_exact_size(seed), inner_slot }
   measures = [sizing.width, sizing.length].sorted()
   (across, down) = if tiling.width > tiling.height {
     (measures[1], measures[0])
@@ -72,20 +132,28 @@ test "any layout at any exact size has the unit and the parts of a slow model" (
   unit = slow_unit(tiling, sizing, across, down)
   expect sizing.scale(tiling) == unit
 
-  var wanted = List<(Edge, Int, Int)>()
+  var wanted = List<(Ring, Edge, Int, Int)>()
   if tiling.squares.all(it => it.side * unit >= sizing.smallest) {
     (beside, above) = (across - unit * tiling.width, down - unit * tiling.height)
-    for (edge, width, length) in [
-      (Edge.left, beside / 2, unit * tiling.height),
-      (Edge.right, (beside + 1) / 2, unit * tiling.height),
-      (Edge.top, above / 2, across),
-      (Edge.bottom, (above + 1) / 2, across),
+    rooms = [beside / 2, (beside + 1) / 2, above / 2, (above + 1) / 2]
+    inner = rooms.map(room => slow_inner(room, sizing))
+    (wide, high) = (unit * tiling.width, unit * tiling.height)
+    for (ring, edge, width, length) in [
+      (Ring.inner, Edge.left, inner[0], high),
+      (Ring.inner, Edge.right, inner[1], high),
+      (Ring.inner, Edge.top, inner[2], inner[0] + wide + inner[1]),
+      (Ring.inner, Edge.bottom, inner[3], inner[0] + wide + inner[1]),
+      (Ring.outer, Edge.left, rooms[0] - inner[0], inner[2] + high + inner[3]),
+      (Ring.outer, Edge.right, rooms[1] - inner[1], inner[2] + high + inner[3]),
+      (Ring.outer, Edge.top, rooms[2] - inner[2], across),
+      (Ring.outer, Edge.bottom, rooms[3] - inner[3], across),
     ] {
       if width > 0 {
-        wanted += slow_lengths(length, sizing).map(it => (edge, width, it))
+        wanted += slow_lengths(length, sizing).map(it => (ring, edge, width, it))
       }
     }
   }
 
-  expect parts(tiling, sizing).map(it => (it.edge, Int(it.width), Int(it.length))) == wanted
+  expect parts(tiling, sizing).map(it => (it.ring, it.edge, Int(it.width), Int(it.length)))
+    == wanted
 }

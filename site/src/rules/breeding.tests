@@ -83,3 +83,13 @@ test "the sizes that are hidden have no say in the litter" {
   )
   expect breed(parent, one, Wishes {}, 1) == breed(parent, other, Wishes {}, 1)
 }
+
+test "an inner border has no say in the litter" {
+  set_time_limit(120s)
+  seed = each(0..12)
+  (parent, plain) =
+    (samples.wandered(samples.nine_squares(), seed, 6), samples.any_exact_size(seed))
+  wishes = Wishes { growth: Growth.all[seed % 3], all_different: seed % 2 == 0 }
+  expect breed(parent, Sizing { ..plain, inner_slot: seed % 6 }, wishes, seed)
+    == breed(parent, plain, wishes, seed)
+}

@@ -42,6 +42,7 @@ pub fn Measure.in_sizing(self, sizing: Sizing) -> Marks {
 
 pub fn Measure.set(self, edit sizing: Sizing, marks: Marks) {
   claim sizing.is_exact == old sizing.is_exact and sizing.border_slot == old sizing.border_slot
+  claim sizing.inner_slot == old sizing.inner_slot
   claim sizing.ruler == old sizing.ruler and every measure: Measure {
     measure.in_sizing(sizing) == if measure == self { marks } else { measure.in_sizing(old sizing) }
   }
@@ -60,6 +61,7 @@ pub fn Measure.set(self, edit sizing: Sizing, marks: Marks) {
 pub fn converted(sizing: Sizing, ruler: Ruler) -> Sizing {
   claim result.ruler == ruler
   claim result.is_exact == sizing.is_exact and result.border_slot == sizing.border_slot
+  claim result.inner_slot == sizing.inner_slot
   claim every measure: Measure { measure.choices(ruler).has(measure.in_sizing(result)) }
 
   Sizing {

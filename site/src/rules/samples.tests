@@ -89,6 +89,11 @@ pub fn exactly(width: Int, length: Int) -> Sizing {
   Sizing { ..lap_quilt, is_exact: true, width: width * 8, length: length * 8 }
 }
 
+// The same, with an inner border in Linen.
+pub fn with_linen(width: Int, length: Int) -> Sizing {
+  Sizing { ..exactly(width, length), inner_slot: 3 }
+}
+
 // Any exact size that the controls offer, on either ruler.
 pub fn any_exact_size(seed: Int) -> Sizing {
   var rng = random.new(seed)

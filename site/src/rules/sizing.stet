@@ -9,7 +9,8 @@ pub type Marks = Int where 1 <= it <= 2750
 
 // An exact quilt finishes at `width` by `length`, and borders make up what its squares don't.
 // Otherwise `longest` limits its sides. `smallest` is the least finished piece that the quilter is
-// willing to sew, and `fabric_width` is measured between the selvages.
+// willing to sew, and `fabric_width` is measured between the selvages. `inner_slot` is the inner
+// border's fabric, if there is one.
 pub data Sizing {
   ruler: Ruler,
   is_exact: Bool,
@@ -17,6 +18,7 @@ pub data Sizing {
   width: Marks,
   length: Marks,
   border_slot: Slot,
+  inner_slot: Slot? = none,
   smallest: Marks,
   allowance: Marks,
   fabric_width: Marks,
