@@ -48,6 +48,9 @@ pub data Part {
 // Such as "L1" or "IL1". The number tells it from a square's letter.
 pub fn Part.name(self) -> Text { "{@ring.initial}{@edge.label[..1]}{@number}" }
 
+// Such as "left" or "inner left".
+pub fn Part.border_name(self) -> Text { "{@ring.prefix}{@edge.name}" }
+
 // Where the squares lie. Opposite borders share the rest, and an odd mark goes right or below.
 pub fn middle(tiling: Tiling, sizing: Sizing) -> Area {
   spec whole = sizing.extent(tiling)

@@ -3,7 +3,7 @@
 // A seam has to wait for those that run into it. Unequal squares tend to spiral, so that every seam
 // is waiting for another. The quilter's answer is a partial seam: sew one end now and the rest
 // later.
-import ./border { Edge, Part }
+import ./border { Edge, Part, Ring }
 import ./cutting { Piece }
 import ./seam { Seam, seams }
 
@@ -87,11 +87,14 @@ fn letters(pieces: [Piece]) -> Text { pieces.map(it => it.letter).join("+") }
 // What to do once the squares are together: join each border's parts, and then add the borders.
 pub fn border_instructions(parts: [Part]) -> List<Text> {
   var joining = List<Text>(), adding = List<Text>()
-  for edge in Edge.all {
-    names = parts.filter(it => it.edge == edge).map(it => it.name())
-    if names.size > 1 { joining.push("Join {names.join(" to ")}, end to end.") }
-    if names.size > 0 {
-      adding.push("Add {names.join("+")} as the {edge.name} border.")
+  for ring in Ring.all {
+    for edge in Edge.all {
+      own = parts.filter(it => it.ring == ring and it.edge == edge)
+      names = own.map(it => it.name())
+      if names.size > 1 { joining.push("Join {names.join(" to ")}, end to end.") }
+      if own.first() is some(part) {
+        adding.push("Add {names.join("+")} as the {part.border_name()} border.")
+      }
     }
   }
 

@@ -44,7 +44,7 @@ pub BorderLine is fields.Fields
 pub view BorderList(parts: [Part], stash: Stash, units: Ruler) {
   live lines = List.filled_by(parts.size, at => BorderLine {
     at,
-    name: "{parts[at].name()}, {parts[at].edge.name}",
+    name: "{parts[at].name()}, {parts[at].border_name()}",
     fabric: fabric.title(stash, parts[at].slot),
     cut: parts[at].cut_width,
     finished: parts[at].width,
@@ -55,6 +55,7 @@ pub view BorderList(parts: [Part], stash: Stash, units: Ruler) {
     column("finished", "Finished"),
   ]
   live table = data_table.table(@lines, line => line.name, @columns)
+  live usual = border.usual_inner_width(units)
 
   <data_table.Table table={@table} label="Borders to cut" cards={false} class="border-list">
     view cell(line, field) {
@@ -68,4 +69,9 @@ pub view BorderList(parts: [Part], stash: Stash, units: Ruler) {
     }
   </data_table.Table>
   <p class="muted">"A strip's second measure runs across the fabric, and along its border."</p>
+  if parts.any(it => it.ring == :inner and it.width != @usual) {
+    <p class="other-width">
+      "The inner border isn't {units.length(@usual)} wide on every side. It's never under your smallest piece, and it takes all of a border that has no room for two strips."
+    </p>
+  }
 }

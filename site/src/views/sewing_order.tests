@@ -1,5 +1,5 @@
 import test_tabs { css }
-import ../rules/samples { exactly }
+import ../rules/samples { exactly, with_linen }
 import ../rules/sizing { Sizing }
 import ./bred { Bred, Wanted }
 
@@ -81,4 +81,30 @@ test "the steps end by joining the borders' parts, and adding left, right, top a
 test "a border of one piece isn't joined, and one that has no room isn't added" {
   expect last_steps(Sizing { ..exactly(66, 66), fabric_width: 108 * 8 })
     == ["Add T1 as the top border.", "Add B1 as the bottom border."]
+}
+
+test "all the parts are joined, inner ones first, and then the inner border goes on before the outer" {
+  expect last_steps(with_linen(90, 100)) == [
+    "Join IL1 to IL2, end to end.",
+    "Join IR1 to IR2, end to end.",
+    "Join IT1 to IT2, end to end.",
+    "Join IB1 to IB2, end to end.",
+    "Join L1 to L2, end to end.",
+    "Join R1 to R2, end to end.",
+    "Join T1 to T2 to T3, end to end.",
+    "Join B1 to B2 to B3, end to end.",
+    "Add IL1+IL2 as the inner left border.",
+    "Add IR1+IR2 as the inner right border.",
+    "Add IT1+IT2 as the inner top border.",
+    "Add IB1+IB2 as the inner bottom border.",
+    "Add L1+L2 as the left border.",
+    "Add R1+R2 as the right border.",
+    "Add T1+T2+T3 as the top border.",
+    "Add B1+B2+B3 as the bottom border.",
+  ]
+}
+
+test "a side that's all inner border has no outer one to add" {
+  expect last_steps(Sizing { ..with_linen(66, 66), fabric_width: 108 * 8 })
+    == ["Add IT1 as the inner top border.", "Add IB1 as the inner bottom border."]
 }

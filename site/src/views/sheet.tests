@@ -202,6 +202,24 @@ test "the largest quilt's listed squares and parts add up to its exact size" {
   expect of_squares + of_parts == 100 * 8 * 108 * 8
 }
 
+test "the cutting list names the inner border's parts first, each with its own fabric" {
+  tab = bred.first_pattern(samples.with_linen(64, 72))
+  expect border_cells(tab, 1).join("; ")
+    == "IL1, inner left; IL2, inner left; IR1, inner right; IR2, inner right; L1, left; L2, left; R1, right; R2, right"
+  expect tally(tab, 2) == "4 of Linen #4, 4 of Midnight #2"
+  expect tally(tab, 3) == "4 of 1½ × 32½ in, 4 of 2½ × 32½ in"
+  expect tally(tab, 4) == "4 of 1 × 32 in, 4 of 2 × 32 in"
+}
+
+test "the cutting list says when the inner border isn't an inch wide, and only then" {
+  set_time_limit(120s)
+  tab = bred.first_pattern(samples.with_linen(70, 90))
+  expect not tab.is_visible(css(".other-width"))
+  (control, choice) = each(("Smallest piece you'll sew", "1¼ in"), ("Length", "74 in"))
+  tab.type(control, choice)
+  expect tab.has_text(css(".other-width"), "The inner border isn't 1 in wide on every side.")
+}
+
 test "a tall quilt's unit is set by its height" {
   tab = bred.largest_pattern(true).tab
   expect tab.has_text(css(".unit"), "212 by 224 units, and each unit is 1 cm.")
