@@ -27,6 +27,8 @@ pub fn set_exact(is_wanted: Bool) { @saved_sizing.change(it => it.is_exact = is_
 
 pub fn set_border_fabric(slot: Slot) { @saved_sizing.change(it => it.border_slot = slot) }
 
+pub fn set_inner_border(slot: Slot?) { @saved_sizing.change(it => it.inner_slot = slot) }
+
 pub fn use_sizes(chosen: Sizing) { @saved_sizing.set(chosen) }
 
 pub fn use_ruler(units: Ruler) { @saved_sizing.set(measure.converted(@sizes, units)) }

@@ -76,6 +76,26 @@ test "each part of a border takes its own strip, after that fabric's squares" {
   }
 }
 
+test "an inner border's fabric is bought for just the sides that have a border" {
+  tab = bred.first_pattern(samples.with_linen(64, 72))
+  expect tab.texts(css(".bolts p"))[3] == "Linen #4 ¾ yd"
+  tab.type("Length", "66 in")
+  expect tab.texts(css(".bolts p"))[3] == "Linen #4 ⅝ yd" and tab.count(css(".part")) == 0
+}
+
+test "on a fabric that has both borders, the inner one's strips come first" {
+  tab = bred.first_pattern(Sizing { ..samples.exactly(90, 100), inner_slot: 1 })
+  item = ".bolts li:nth-child(2)"
+  expect tab.texts(css("{item} b")) == ["4⅞ yd"] and tab.texts(css(".bolts b"))[3] == "⅝ yd"
+  expect tab.texts(css(".bolts small")) == ["41⅜ in for squares, and 132¾ in for borders."]
+  expect tab.attribute(css("{item} svg"), "aria-label")
+    == "Where to cut B, H, IL1, IL2, IR1, IR2, IT1, IT2, IB1, IB2, L1, L2, R1, R2, T1, T2, T3, B1, B2, B3"
+
+  drawn = reading.last_rects(tab, "{item} svg", "part")
+  expect drawn[0].in_inches((0.0, 0.0), 15.0) == "0 41.375 34.5 1.5"
+  expect drawn[2 * 8].in_inches((0.0, 0.0), 15.0) == "0 53.375 35.5 14.375"
+}
+
 test "a bred quilt's pieces fit on the fabric that it says to buy, with little left over" {
   set_time_limit(240s)
   quilt = bred.each_pattern()

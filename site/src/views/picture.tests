@@ -28,9 +28,24 @@ test "an exact quilt's picture has its borders, and what's drawn over it keeps t
   expect rect_at(tab, ".target:first-of-type").surrounds(largest, 0.0)
 }
 
+test "an inner border is pictured between the squares and the outer one" {
+  tab = bred.first_pattern(samples.with_linen(90, 100))
+  inch = 1000.0 / 100.0
+  corner = (0.0, 5.0 * inch)
+  parts = last_rects(tab, ".preview .picture", "part")
+  expect parts.map(it => it.fill)
+    == List<Text>.filled(8, "url(#fabric-3)") + List<Text>.filled(10, "url(#fabric-1)")
+  expect parts[..12].map(it => it.in_inches(corner, inch)) == [
+    "13.875 11 1 34", "13.875 45 1 34", "85 11 1 34", "85 45 1 34",
+    "13.875 10 36.125 1", "50 10 36 1", "13.875 79 36.125 1", "50 79 36 1",
+    "0 10 13.875 35", "0 45 13.875 35", "86 10 14 35", "86 45 14 35",
+  ]
+  expect patches(tab, ".preview")[0].in_inches(corner, inch) == "14.875 11 38.25 38.25"
+}
+
 test "each offspring and favorite is pictured at the exact size, with no gap or overlap" {
   set_time_limit(120s)
-  tab = bred.first_pattern(exactly(70, 90))
+  tab = bred.first_pattern(each(exactly(70, 90), samples.with_linen(70, 90)))
   tab.click("Breed")
   tab.click("Keep this quilt")
   for place in List.filled_by(6, at => ".litter li:nth-child({at + 1})") + [".shelf li"] {

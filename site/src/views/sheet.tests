@@ -211,6 +211,61 @@ test "the cutting list names the inner border's parts first, each with its own f
   expect tally(tab, 4) == "4 of 1 × 32 in, 4 of 2 × 32 in"
 }
 
+// The six offspring's squares, as they're drawn.
+fn litter_of(tab: BrowserTab) -> List<List<reading.Drawn>> {
+  tab.click("Breed")
+  drawn = List.filled_by(6, at => reading.patches(tab, ".litter li:nth-child({at + 1})"))
+  tab.click("Pattern")
+  drawn
+}
+
+test "an inner border changes the borders and their fabrics, and nothing else" {
+  set_time_limit(120s)
+  tab = open_exact("90 in", "100 in")
+  (squares, finishing, litter) = (cells(tab, 3), finishing_of(tab), litter_of(tab))
+  tab.type("Inner border", "Linen #4")
+  expect cells(tab, 3) == squares and finishing_of(tab) == finishing and litter_of(tab) == litter
+  expect tab.has_text(css(".unit"), "each unit is 2⅛ in.")
+  expect tab.has_text(css(".scale-plan"), "Scale 1:16 ") and tab.count(css(".steps li")) == 26
+  expect tally(tab, 3)
+    == "4 of 1½ × 34½ in, 2 of 1½ × 36⅝ in, 2 of 1½ × 36½ in, 2 of 14⅜ × 35½ in, 2 of 14½ × 35½ in, 4 of 10½ × 33⅞ in, 2 of 10½ × 33¾ in"
+  expect tab.texts(css(".bolts p")).has("Midnight #2 4⅝ yd")
+  expect tab.texts(css(".bolts p")).has("Linen #4 1 yd")
+  expect tab.texts(css(".bolts small")) == [
+    "41⅜ in for squares, and 120¾ in for borders.",
+    "21¾ in for squares, and 12 in for borders.",
+  ]
+}
+
+test "an inner border is kept over a reload, and while the switch is off" {
+  set_time_limit(120s)
+  tab = open_pattern()
+  plain = tab.texts(css(".pattern"))
+  tab.click("Exact size")
+  tab.type("Width", "90 in")
+  tab.type("Length", "100 in")
+  tab.type("Inner border", "Linen #4")
+  pattern = tab.texts(css(".pattern"))
+  tab.reload()
+  tab.click("Pattern")
+  expect tab.texts(css(".pattern")) == pattern and tab.count(css(".border-list tbody tr")) == 18
+
+  tab.click("Exact size")
+  expect not tab.is_visible("Inner border") and tab.count(css(".part")) == 0
+  expect tab.texts(css(".pattern .size")) == ["66 × 64 in"] and tab.texts(css(".pattern")) == plain
+  tab.click("Exact size")
+  expect tab.texts(css(".pattern")) == pattern
+}
+
+test "an inner border in centimeters is 2.5 cm wide" {
+  tab = open_exact("200 cm", "230 cm", units: "Centimeters")
+  tab.type("Inner border", "Linen #4")
+  expect tab.has_text(css(".unit"), "each unit is 5.6 cm.")
+  expect tally(tab, 3).starts_with("4 of 3.7 × 90.8 cm, 4 of 3.7 × 96.1 cm, 4 of 21.3 × 93.3 cm, ")
+  expect tab.texts(css(".bolts p")).has("Linen #4 0.9 m")
+    and not tab.is_visible(css(".other-width"))
+}
+
 test "the cutting list says when the inner border isn't an inch wide, and only then" {
   set_time_limit(120s)
   tab = bred.first_pattern(samples.with_linen(70, 90))

@@ -21,14 +21,19 @@ pub view SizeControls() {
       "Exact size"
     </label>
     if @sizes.is_exact {
-      <LengthControl length={:width}/>
+      <LengthControl length={:width} class="starts-row"/>
       <LengthControl length={:length}/>
       <label>
         "Border fabric"
         <select value={@sizes.border_slot} on.change={preferences.set_border_fabric(value)}>
-          for slot in 0..fabric.count {
-            <option value={slot}>{fabric.title(stash.fabrics, slot)}</option>
-          }
+          <FabricOptions/>
+        </select>
+      </label>
+      <label>
+        "Inner border"
+        <select value={@sizes.inner_slot} on.change={preferences.set_inner_border(value)}>
+          <option value="">"None"</option>
+          <FabricOptions/>
         </select>
       </label>
     } else {
@@ -44,6 +49,12 @@ pub view SizeControls() {
       </select>
     </label>
   </div>
+}
+
+view FabricOptions() {
+  for slot in 0..fabric.count {
+    <option value={slot}>{fabric.title(stash.fabrics, slot)}</option>
+  }
 }
 
 view LengthControl(length: Measure, ...label) {

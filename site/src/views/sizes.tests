@@ -131,6 +131,7 @@ test "saved sizes that can't be read give way to a lap quilt's" {
     (`"allowance":6`, `"allowance":6.5`),
     (`"fabric_width":1020`, `"fabric_width":0`),
     (`"border_slot":1`, `"border_slot":6`),
+    (`"border_slot":1`, `"border_slot":1,"inner_slot":6`),
     (`centimeters`, `cubits`),
     (`}`, ""),
   )
@@ -215,4 +216,40 @@ test "an exact size that two tabs both work on is shared, converted and kept" {
   expect exact_sizes(other) == ["1500", "2050", "4"]
   expect Set.of(reading.last_rects(other, ".stage .picture", "part").map(it => it.fill)).keys()
     == ["url(#fabric-4)"]
+}
+
+test "the inner border starts at None, for the oldest saves too, and is only offered with the switch" {
+  tab = if each(false, true) { open_older_save(older_centimeters) } else { open_tab("/") }
+  expect not tab.is_visible("Inner border")
+  tab.click("Exact size")
+  expect tab.is_visible("Inner border") and tab.value("Inner border") == ""
+}
+
+test "an inner border that two tabs both work on is shared and kept, and can be taken off again" {
+  set_time_limit(120s)
+  (tab, other) = (open_tab("/"), open_tab("/"))
+  tab.click("Exact size")
+  other.type("Inner border", "Madder #1")
+  tab.type("Border fabric", "Spruce #5")
+  tab.type("Units", "Centimeters")
+  other.reload()
+  expect other.value("Inner border") == "0" and part_fills(tab) == "url(#fabric-0) url(#fabric-4)"
+  tab.type("Inner border", "None")
+  tab.reload()
+  expect tab.value("Inner border") == "" and part_fills(other) == "url(#fabric-4)"
+}
+
+fn part_fills(tab: BrowserTab) -> Text {
+  Set.of(reading.last_rects(tab, ".stage .picture", "part").map(it => it.fill)).keys().join(" ")
+}
+
+test "an exact size from before there was an inner border opens as it was, with none" {
+  tab = open_older_save(
+    `{"stet_version":2,"ruler":"inches","is_exact":true,"longest":528,"width":720,"length":800,"border_slot":1,"smallest":8,"allowance":2,"fabric_width":320}`
+  )
+  tab.click("Pattern")
+  expect exact_sizes(tab) == ["720", "800", "1"] and tab.value("Inner border") == ""
+  expect tab.texts(css(".bolts small")) == ["41⅜ in for squares, and 130¾ in for borders."]
+  expect tab.texts(css(".bolts p")).has("Midnight #2 4⅞ yd")
+  expect tab.texts(css(".bolts p")).has("Linen #4 ⅝ yd")
 }
