@@ -4,8 +4,11 @@ import ../rules/cutting { Piece }
 import ../rules/fabric { Stash }
 import ../rules/sizing { Sizing }
 import ../rules/yardage { Yardage, yardages }
-import ./frame { BandRect, Frame, PatchRect }
+import ./frame { Band, BandRect, Frame, PatchRect }
 import ./lettering { Leaders }
+import ./runs { RunLabel }
+
+const least_letter = 30.0
 
 pub view Bolts(pieces: [Piece], parts: [Part], stash: Stash, sizing: Sizing) {
   live ruler = sizing.ruler
@@ -54,21 +57,25 @@ view Bolt(needed: Yardage, sizing: Sizing) {
     height: it.part.cut_width,
   }))
 
-  // Thin strips lie close together, so each is labeled further along than the last.
-  live spots =
-    List.filled_by(@bands.size, at => @bands[at].spot(F64(at + 1) / F64(@bands.size + 1)))
-  live sides = @patches.map(it => (it.side * 0.6).clamp(30.0, 52.0))
-    + @spots.map(it => (it.side * 0.8).clamp(40.0, 70.0))
-  live labels = lettering.places(@patches + @spots, @bands, @frame, @sides)
-  live height = lettering.height(@frame, @labels)
+  live thin_runs = runs.find(needed.strips.map(it => it.part), @bands)
+
+  // A square's letter keeps off the strips. It may stand above the cloth instead, since a line from
+  // below would cross them.
+  live headroom = if @bands.is_empty() { 0.0 } else { 2.0 * least_letter }
+  live with_headroom = Frame { ..@frame, top: -@headroom, height: @frame.height + @headroom }
+  live rows = @bands.map(band => Band { ..band, width: @frame.width })
+  live sides = @patches.map(it => (it.side * 0.6).clamp(least_letter, 52.0))
+  live labels = lettering.places(@patches, @rows, @with_headroom, @sides)
+
+  live top = min(0.0, @labels.map(it => it.top).min() else 0.0)
+  live bottom = max(lettering.height(@frame, @labels), runs.depth(@thin_runs))
 
   <svg
-    viewBox="0 0 {@frame.width} {@height}"
+    viewBox="0 {@top} {@frame.width + runs.margin(@thin_runs)} {@bottom - @top}"
     role="img"
     aria-label="Where to cut {@names.join(", ")}"
   >
     <rect class="spare" width={@frame.width} height={@frame.height}/>
-    // The strips are drawn first, since any label may have to stand on one.
     for at, band in @bands key at {
       <BandRect class="cut-edge part" band={band} fill="url(#pale-{needed.slot})"/>
       <BandRect class="seam part" band={band.inset(F64(sizing.allowance) * @zoom)}/>
@@ -84,11 +91,14 @@ view Bolt(needed: Yardage, sizing: Sizing) {
       </g>
     }
     for at, strip in needed.strips key strip.part.name() {
-      label = @labels[needed.cuts.size + at]
+      if runs.is_thin(@bands[at]) { continue }
+      spot = @bands[at].spot()
+      label = spot.resized((spot.side * 0.8).clamp(40.0, 70.0))
       <text x={label.center_x()} y={label.center_y()} font-size={label.side * lettering.name_size}>
         {strip.part.name()}
       </text>
     }
-    <Leaders pieces={@patches + @spots} labels={@labels}/>
+    for at, run in @thin_runs key at { <RunLabel run={run} edge={@frame.width}/> }
+    <Leaders pieces={@patches} labels={@labels}/>
   </svg>
 }

@@ -61,7 +61,7 @@ test "each part of a border takes its own strip, after that fabric's squares" {
   item = ".bolts li:nth-child(2)"
   expect tab.texts(css("{item} p")) == ["Midnight #2 2⅝ yd"]
   expect tab.texts(css(".bolts small")) == ["41⅜ in for squares, and 50¾ in for borders."]
-  expect tab.texts(css("{item} text")).join(" ") == "B H L1 L2 R1 R2 T1 T2 T3 B1 B2 B3"
+  expect tab.texts(css("{item} text")).join(" ") == "B H L1 L2 R1 R2 T1–T3 B1–B3"
   expect reading.size_at(tab, "{item} .spare").in_inches((0.0, 0.0), 15.0) == "0 0 40 92.125"
 
   // Each strip has a cut edge, and then a seam.

@@ -76,6 +76,8 @@ pub fn Patch.gap_to(self, other: Patch) -> F64 {
   apart - (@side + other.side) / 2.0
 }
 
+pub fn Band.bottom(self) -> F64 { @top + @height }
+
 pub fn Band.inset(self, margin: F64) -> Band {
   Band {
     left: @left + margin,
@@ -92,10 +94,10 @@ pub fn Band.overlaps(self, patch: Patch) -> Bool {
     and patch.top < @top + @height
 }
 
-// The largest square that fits in the band. `along` runs from 0 at its start to 1 at its end.
-pub fn Band.spot(self, along: F64) -> Patch {
+// The largest square that fits in the middle of the band.
+pub fn Band.spot(self) -> Patch {
   side = min(@width, @height)
-  Patch { left: @left + (@width - side) * along, top: @top + (@height - side) * along, side }
+  Patch { left: @left + (@width - side) / 2.0, top: @top + (@height - side) / 2.0, side }
 }
 
 pub view PatchRect(patch: Patch, ...rect) {

@@ -8,7 +8,7 @@ const directions = [(1.0, -1.0), (-1.0, -1.0), (1.0, 1.0), (-1.0, 1.0)]
 pub const name_size = 0.75
 
 // `sides` says how large each piece's label is. One that doesn't fit in its piece goes beside it,
-// and keeps off any of the `bands` that are too thin to hold it.
+// and keeps off the `bands`.
 pub fn places(pieces: [Patch], bands: [Band], frame: Frame, sides: [F64]) -> List<Patch> {
   var labels = List.filled_by(pieces.size, at => pieces[at].resized(sides[at]))
   var taken = List<Patch>(), specks = List<Patch>()
@@ -19,8 +19,7 @@ pub fn places(pieces: [Patch], bands: [Band], frame: Frame, sides: [F64]) -> Lis
 
   for at, piece in pieces {
     if labels[at].side <= piece.side { continue }
-    thin = bands.filter(band => min(band.width, band.height) < sides[at])
-    labels[at] = free_place(labels[at], frame, taken, specks, thin)
+    labels[at] = free_place(labels[at], frame, taken, specks, bands)
     taken.push(labels[at])
   }
 
@@ -30,7 +29,7 @@ pub fn places(pieces: [Patch], bands: [Band], frame: Frame, sides: [F64]) -> Lis
 // Of the nearest free places, this is the one furthest from the specks, which are the pieces
 // that are too small for their labels. That keeps its line off them. There's always room below the
 // frame.
-fn free_place(label: Patch, frame: Frame, taken: [Patch], specks: [Patch], thin: [Band]) -> Patch {
+fn free_place(label: Patch, frame: Frame, taken: [Patch], specks: [Patch], bands: [Band]) -> Patch {
   var distance = 1.5 * label.side
   loop {
     around = directions.map(((x, y)) => Patch {
@@ -41,7 +40,7 @@ fn free_place(label: Patch, frame: Frame, taken: [Patch], specks: [Patch], thin:
 
     free = around
       .filter(place => taken.all(it => place.gap_to(it) >= label.side / 3.0))
-      .filter(place => not thin.any(band => band.overlaps(place)))
+      .filter(place => not bands.any(band => band.overlaps(place)))
     if free.max_by(place => specks.sum(it => place.gap_to(it))) is some(best) { return best }
     distance += label.side / 2.0
   }

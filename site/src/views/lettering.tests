@@ -90,6 +90,17 @@ test "on both diagrams, each letter is clear of the rest, and in its piece or jo
   expect_readable(tab, ".scale-plan svg", seams, on_seams)
 }
 
+// The squares and parts that a diagram names.
+fn names_in(tab: BrowserTab, diagram: Str) -> List<Text> {
+  lines =
+    tab.texts(css(if diagram == ".bolts" { ".bolts text" } else { ".label text:first-child" }))
+  lines.flat_map(line => reading.spelled_out(line)).sorted()
+}
+
+fn listed(tab: BrowserTab) -> List<Text> {
+  tab.texts(css(".piece")).map(it => Text(it.cut(',').0)).sorted()
+}
+
 test "on both diagrams, no name of a thin border's part is printed over another label or a thin part" {
   set_time_limit(120s)
   tab = bred.first_pattern(each(samples.exactly(70, 90), Sizing {
@@ -103,7 +114,7 @@ test "on both diagrams, no name of a thin border's part is printed over another 
     middles =
       boxes.filter(it => thin.any(part => part.overlaps(it))).map(it => it.y + it.height / 2.0)
     expect thin.size >= 4 and not middles.any(y => thin.any(it => it.y <= y <= it.y + it.height))
-    expect boxes.size == 9 + tab.count(css(".border-list tbody tr"))
+    expect names_in(tab, diagram) == listed(tab)
     expect boxes.all(it => boxes.count(other => it.overlaps(other)) == 1)
   }
 }

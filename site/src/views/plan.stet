@@ -16,9 +16,10 @@ pub view ScalePlan(tiling: Tiling, pieces: [Piece], parts: [Part], sizing: Sizin
   live on_paper = paper.plan_size(tiling, sizing)
   live patches = pieces.map(piece => @squares.patch(piece.square))
   live bands = parts.map(part => @frame.band(part.place))
-  live spots = @bands.map(band => band.spot(0.5))
+  live spots = @bands.map(band => band.spot())
   live sides = @patches.map(label_side) + @spots.map(name_side)
-  live labels = lettering.places(@patches + @spots, @bands, @frame, @sides)
+  live thin = @bands.filter(band => name_side(band.spot()) > band.spot().side)
+  live labels = lettering.places(@patches + @spots, @thin, @frame, @sides)
 
   // The frame is 1000 units wide, and the drawing goes 20 past the cut edges on each side.
   live allowance = F64(sizing.allowance) * @frame.zoom

@@ -1,5 +1,6 @@
 // Reads drawings back from the page, and damages what it saves, for the page tests to share.
 import test_tabs { BrowserTab, css }
+import ../rules/tape { digits }
 
 pub data Drawn { left: F64, top: F64, width: F64, height: F64, fill: Text }
 
@@ -74,6 +75,15 @@ pub fn fill_a_rectangle(drawn: [Drawn]) -> Bool {
 fn span(edges: [F64]) -> F64 {
   ordered = edges.sorted()
   ordered[ordered.size - 1] - ordered[0]
+}
+
+// The names that a line such as "T1–T3" stands for.
+pub fn spelled_out(line: Str) -> List<Text> {
+  (first, some(last)) = line.cut_text("–") else return [line]
+  border = first[..first.size - 1]
+  expect last[..last.size - 1] == border
+  (from, to) = (digits(first[border.size..]), digits(last[border.size..]))
+  List.filled_by(to - from + 1, at => "{border}{from + at}")
 }
 
 // Replaces part of what's saved under `key`, reloads the page, and returns the damaged text.
