@@ -92,10 +92,14 @@ view Bolt(needed: Yardage, sizing: Sizing) {
     }
     for at, strip in needed.strips key strip.part.name() {
       if runs.is_thin(@bands[at]) { continue }
-      spot = @bands[at].spot()
+      (name, spot) = (strip.part.name(), @bands[at].spot())
       label = spot.resized((spot.side * 0.8).clamp(40.0, 70.0))
-      <text x={label.center_x()} y={label.center_y()} font-size={label.side * lettering.name_size}>
-        {strip.part.name()}
+      <text
+        x={label.center_x()}
+        y={label.center_y()}
+        font-size={label.side * lettering.name_size(name)}
+      >
+        {name}
       </text>
     }
     for at, run in @thin_runs key at { <RunLabel run={run} edge={@frame.width}/> }

@@ -94,10 +94,10 @@ pub fn Band.overlaps(self, patch: Patch) -> Bool {
     and patch.top < @top + @height
 }
 
-// The largest square that fits in the middle of the band.
-pub fn Band.spot(self) -> Patch {
+// The largest square that fits in the band. `along` runs from 0 at its start to 1 at its end.
+pub fn Band.spot(self, along: F64 = 0.5) -> Patch {
   side = min(@width, @height)
-  Patch { left: @left + (@width - side) / 2.0, top: @top + (@height - side) / 2.0, side }
+  Patch { left: @left + (@width - side) * along, top: @top + (@height - side) * along, side }
 }
 
 pub view PatchRect(patch: Patch, ...rect) {

@@ -4,8 +4,10 @@ import ./frame { Band, Frame, Patch }
 // These all slant, so that a line can't be taken for a seam.
 const directions = [(1.0, -1.0), (-1.0, -1.0), (1.0, 1.0), (-1.0, 1.0)]
 
-// A part's name has two characters, so its font is this much of its label's side.
-pub const name_size = 0.75
+// A part's name has two or three characters, so its font is this much of its label's side.
+pub fn name_size(name: Str) -> F64 {
+  if name.size == 2 { 0.75 } else { 0.65 }
+}
 
 // `sides` says how large each piece's label is. One that doesn't fit in its piece goes beside it,
 // and keeps off the `bands`.

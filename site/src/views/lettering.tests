@@ -103,10 +103,14 @@ fn listed(tab: BrowserTab) -> List<Text> {
 
 test "on both diagrams, no name of a thin border's part is printed over another label or a thin part" {
   set_time_limit(120s)
-  tab = bred.first_pattern(each(samples.exactly(70, 90), Sizing {
-    ..samples.exactly(66, 68),
-    smallest: 4,
-  }))
+  tab = bred.first_pattern(
+    each(
+      samples.exactly(70, 90),
+      Sizing { ..samples.exactly(66, 68), smallest: 4 },
+      samples.with_linen(90, 100),
+      Sizing { ..samples.with_linen(104, 108), smallest: 4, fabric_width: 60 * 8 },
+    )
+  )
 
   for (diagram, label) in [(".scale-plan", ".label"), (".bolts", "text")] {
     boxes = tab.bounding_boxes(css("{diagram} {label}"))
@@ -117,4 +121,15 @@ test "on both diagrams, no name of a thin border's part is printed over another 
     expect names_in(tab, diagram) == listed(tab)
     expect boxes.all(it => boxes.count(other => it.overlaps(other)) == 1)
   }
+}
+
+test "on the plan, the lines to two thin borders' names keep apart" {
+  tab = bred.first_pattern(Sizing {
+    ..samples.with_linen(104, 108),
+    smallest: 4,
+    fabric_width: 60 * 8,
+  })
+
+  lines = tab.bounding_boxes(css(".scale-plan line"))
+  expect lines.size == 16 and lines.all(it => lines.count(other => it.overlaps(other)) == 1)
 }

@@ -16,7 +16,10 @@ pub view ScalePlan(tiling: Tiling, pieces: [Piece], parts: [Part], sizing: Sizin
   live on_paper = paper.plan_size(tiling, sizing)
   live patches = pieces.map(piece => @squares.patch(piece.square))
   live bands = parts.map(part => @frame.band(part.place))
-  live spots = @bands.map(band => band.spot())
+
+  // An inner part is labeled near its start, away from the label of the outer one beside it.
+  live spots =
+    parts.map(it => @frame.band(it.place).spot(if it.ring == :inner { 0.15 } else { 0.5 }))
   live sides = @patches.map(label_side) + @spots.map(name_side)
   live thin = @bands.filter(band => name_side(band.spot()) > band.spot().side)
   live labels = lettering.places(@patches + @spots, @thin, @frame, @sides)
@@ -91,7 +94,9 @@ view PartLabel(part: Part, patch: Patch, sizing: Sizing) {
       <text y="19" font-size="20">"× {sizing.ruler.number(part.cut_length)}"</text>
       <text y="40" font-size="16">"#{part.slot + 1}"</text>
     } else {
-      <text font-size={patch.side * lettering.name_size} font-weight="700">{part.name()}</text>
+      <text font-size={patch.side * lettering.name_size(part.name())} font-weight="700">
+        {part.name()}
+      </text>
     }
   </g>
 }

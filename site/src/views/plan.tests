@@ -95,6 +95,23 @@ test "an exact quilt's plan has each part of its borders, with a label and a cut
   expect largest.in_inches((0.0, 10.0 * inch), inch) == "9.875 1 38.25 38.25"
 }
 
+test "the plan has the inner border's parts too, in their own fabric" {
+  tab = bred.first_pattern(samples.with_linen(64, 72))
+  expect tab.texts(css(".scale-plan .part text")).join(" ") == "IL1 IL2 IR1 IR2 L1 L2 R1 R2"
+
+  inch = 1000.0 / 72.0
+  seams = reading.last_rects(tab, ".scale-plan svg", "seam.part")
+  edges = reading.last_rects(tab, ".scale-plan g", "cut-edge.part")
+  expect seams.map(it => it.in_inches((0.0, 4.0 * inch), inch)) == [
+    "2 0 1 32", "2 32 1 32", "69 0 1 32", "69 32 1 32",
+    "0 0 2 32", "0 32 2 32", "70 0 2 32", "70 32 2 32",
+  ]
+  for at, seam in seams {
+    expect seam.fill == "url(#pale-{if at < 4 { 3 } else { 1 }})"
+    expect edges[at].surrounds(seam, inch / 4.0)
+  }
+}
+
 test "an exact quilt prints at the scale that it states, borders and all" {
   set_time_limit(120s)
   tab = bred.first_pattern(samples.exactly(70, 90))
