@@ -31,6 +31,13 @@ pub fn Area.right(self) -> Int { @left + @width }
 
 pub fn Area.bottom(self) -> Int { @top + @height }
 
+spec fn Area.holds(self, other: Area) -> Bool {
+  @left <= other.left
+    and other.right() <= @right()
+    and @top <= other.top
+    and other.bottom() <= @bottom()
+}
+
 // A border's parts are numbered from 1, from its top or its left. A part's `length` runs along its
 // border, and is cut across the fabric. That and `width` are finished sizes, in marks.
 pub data Part {
@@ -97,6 +104,18 @@ pub fn parts(tiling: Tiling, sizing: Sizing) -> List<Part> {
     }
   }
 
+  // With an inner border, no square can melt into the outer one, even at a corner.
+  claim every part in result {
+    sizing.inner_slot is none
+      or part.ring == :inner
+      or are_apart(part.place, middle(tiling, sizing))
+  }
+
+  claim every part in result {
+    part.ring == :outer
+      or part.width == inner_width(room_at(part.edge, middle(tiling, sizing), whole), sizing)
+  }
+
   if not sizing.is_exact or not sizing.can_sew(tiling) { return [] }
 
   (across, down) = sizing.extent(tiling)
@@ -125,6 +144,23 @@ pub fn parts(tiling: Tiling, sizing: Sizing) -> List<Part> {
     + surround(:outer, sizing.border_slot, framed, quilt, sizing)
 }
 
+spec fn are_apart(one: Area, other: Area) -> Bool {
+  one.right() < other.left
+    or other.right() < one.left
+    or one.bottom() < other.top
+    or other.bottom() < one.top
+}
+
+// How far it is from `inside` to this edge of a quilt whose size is `whole`.
+spec fn room_at(edge: Edge, inside: Area, whole: (Size, Size)) -> Int {
+  match edge {
+    :left => inside.left
+    :right => whole.0 - inside.right()
+    :top => inside.top
+    :bottom => whole.1 - inside.bottom()
+  }
+}
+
 // An inch, or 2.5 cm.
 pub table usual_inner_width(units: Ruler) -> Size {
   :inches      => 8
@@ -134,12 +170,24 @@ pub table usual_inner_width(units: Ruler) -> Size {
 // How much of a border that's `room` wide goes to the inner one. Neither strip may finish under the
 // smallest piece, so it widens to that, and takes all of a border that has no room for both.
 fn inner_width(room: Size, sizing: Sizing) -> Size {
+  spec inch = if sizing.ruler == :inches { 8 } else { 25 }
+  claim result <= room and (result == 0) == (room == 0)
+  claim if room >= sizing.smallest { can_split(room, result, sizing) }
+  claim if can_split(room, inch, sizing) { result == inch }
+
   wanted = max(usual_inner_width(sizing.ruler), sizing.smallest)
   if room - wanted >= sizing.smallest { wanted } else { room }
 }
 
+// Whether an inner border of this width, and any outer one that it leaves, can both be sewn.
+spec fn can_split(room: Int, inner: Int, sizing: Sizing) -> Bool {
+  inner >= sizing.smallest and (room == inner or room - inner >= sizing.smallest)
+}
+
 // The four borders that bring `inside` out to `outside`. The top and the bottom take the corners.
 fn surround(ring: Ring, slot: Slot, inside: Area, outside: Area, sizing: Sizing) -> List<Part> {
+  proved require some(slot) == slot_for(ring, sizing) and outside.holds(inside)
+
   left = Area { ..inside, left: outside.left, width: inside.left - outside.left }
   right = Area { ..inside, left: inside.right(), width: outside.right() - inside.right() }
   top = Area { ..outside, height: inside.top - outside.top }
@@ -163,8 +211,11 @@ pub spec fn is_cut_to_fit(part: Part, sizing: Sizing) -> Bool {
     and part.cut_width == sizing.allowance + part.width + sizing.allowance
     and part.cut_length == sizing.allowance + part.length + sizing.allowance
     and part.cut_length <= sizing.fabric_width
-    and some(part.slot)
-      == if part.ring == :inner { sizing.inner_slot } else { some(sizing.border_slot) }
+    and some(part.slot) == slot_for(part.ring, sizing)
+}
+
+spec fn slot_for(ring: Ring, sizing: Sizing) -> Slot? {
+  if ring == :inner { sizing.inner_slot } else { sizing.border_slot }
 }
 
 // Half of the longest strip isn't too small to sew. That's true of all the sizes on offer.
@@ -174,7 +225,15 @@ spec fn has_room_to_join(sizing: Sizing) -> Bool {
 
 // Divides one border into the fewest parts that fit across the fabric.
 fn divide(ring: Ring, edge: Edge, slot: Slot, whole: Area, sizing: Sizing) -> List<Part> {
+  proved require some(slot) == slot_for(ring, sizing)
   claim every part in result { is_cut_to_fit(part, sizing) }
+  claim every part in result {
+    part.ring == ring
+      and part.edge == edge
+      and whole.holds(part.place)
+      and part.width == if edge is :left | :right { whole.width } else { whole.height }
+  }
+
   claim if has_room_to_join(sizing) {
     every part in result {
       min(part.width, part.length) >= min(sizing.smallest, min(whole.width, whole.height))

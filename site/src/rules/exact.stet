@@ -2,6 +2,7 @@
 // and the borders' parts together, and go by the sizes that she's told to cut.
 import ./border { Part }
 import ./cutting { Piece }
+import ./fabric { Slot }
 import ./measure { Measure }
 import ./quilt { Quilt }
 import ./sizing { Sizing }
@@ -106,4 +107,18 @@ pub proof fn no_piece_is_too_small_or_too_wide(quilt: Quilt, sizing: Sizing, pie
   claim every part in border.parts(quilt.layout.tiling, sizing) {
     least_cut <= part.cut_width and least_cut <= part.cut_length <= sizing.fabric_width
   }
+}
+
+// Each square is cut the same and lies in the same place, on a quilt of the same size.
+pub proof fn an_inner_border_leaves_the_squares_alone(
+  quilt: Quilt,
+  sizing: Sizing,
+  inner_slot: Slot?,
+) {
+  spec tiling = quilt.layout.tiling
+  spec other = Sizing { ..sizing, inner_slot }
+  claim other.scale(tiling) == sizing.scale(tiling)
+    and other.extent(tiling) == sizing.extent(tiling)
+  claim cutting.pieces(quilt, other) == cutting.pieces(quilt, sizing)
+  claim border.middle(tiling, other) == border.middle(tiling, sizing)
 }
