@@ -2,6 +2,7 @@
 import json { Json }
 import random { Rng }
 import ./border
+import ./fabric { Slot }
 import ./layout { Layout }
 import ./mutation { Mutation }
 import ./sizing { Sizing }
@@ -89,6 +90,17 @@ pub fn breed(parent: Layout, sizing: Sizing, wishes: Wishes, seed: Int) -> Litte
   }
 
   Litter { offspring: sewable.first_items(litter_size), discarded: ranked.size - sewable.size }
+}
+
+pub proof fn an_inner_border_leaves_the_litter_alone(
+  parent: Layout,
+  sizing: Sizing,
+  wishes: Wishes,
+  seed: Int,
+  inner_slot: Slot?,
+) {
+  claim breed(parent, Sizing { ..sizing, inner_slot }, wishes, seed)
+    == breed(parent, sizing, wishes, seed)
 }
 
 // None has the same sides as the parent, or as another of them.
