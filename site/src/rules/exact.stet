@@ -61,8 +61,9 @@ proof fn squares_fill_the_middle(
     scales(y, unit, it.square.top, it.square.side)
   }
 
-  // The whole rectangle scales as each square does.
+  // The whole rectangle scales as each square does, across.
   scales(x, unit, 0, tiling.width)
+  // It does the same going down.
   scales(y, unit, 0, tiling.height)
   each_cell_has_one_square(tiling, column, row)
   counts_once(pieces, x, y, unit, sizing.allowance)
