@@ -3,8 +3,8 @@
 import ../rules/border { Part }
 import ./frame { Band }
 
-const font_size = 36.0
-const line_height = 42.0
+const font_size = 42.0
+const line_height = 48.0
 
 // How far from the cloth a bracket's back is, and its label.
 const to_bracket = 16.0
