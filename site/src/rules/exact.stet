@@ -63,6 +63,7 @@ proof fn squares_fill_the_middle(
 
   // The whole rectangle scales as each square does, across.
   scales(x, unit, 0, tiling.width)
+
   // It does the same going down.
   scales(y, unit, 0, tiling.height)
   each_cell_has_one_square(tiling, column, row)
