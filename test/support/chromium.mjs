@@ -83,12 +83,19 @@ function tabAt(address, send) {
     send,
     run,
 
-    async firstVisit() {
+    // The seed decides the page's random numbers, so that a failure can be repeated.
+    async firstVisit(seed = 1) {
       await send("Storage.clearDataForOrigin", { origin: address, storageTypes: "local_storage" });
       await send("Page.navigate", { url: address });
       await run(async () => {
         while (!document.querySelector(".pattern")) await new Promise(requestAnimationFrame);
       });
+      await run((state) => {
+        crypto.getRandomValues = (numbers) => {
+          for (const at of numbers.keys()) numbers[at] = state = (state * 48271 + 11) % 2147483647;
+          return numbers;
+        };
+      }, seed);
     },
 
     click: (label) => run(useControl, label),
