@@ -55,7 +55,8 @@ h3 { font-size: 1.15rem; }
   .for-pattern .panel { position: sticky; top: 1rem; }
 }
 
-@page { margin: 12mm; }
+/* On its side, a page is too short for a long fabric with its notes, or a tall plan with its title. */
+@page { size: portrait; margin: 12mm; }
 
 @media print {
   :root { color-scheme: light; }
