@@ -2,8 +2,11 @@ import colors
 import palette
 import random
 import test_tabs { BrowserTab, css, open_tab }
+import ../rules/measure
 import ../rules/quilt { Quilt }
+import ../rules/ruler { Ruler }
 import ../rules/samples
+import ../rules/sizing { Sizing, lap_quilt }
 import ../rules/tape { marks_in }
 import ./bred { Bred }
 import ./reading { is_near, rect_at }
@@ -307,4 +310,43 @@ test "both diagrams can be read on paper, whatever the fabrics' colors" {
   on_bolts = List.filled_by(6, at => ".bolts li:nth-child({at + 1}) g:first-of-type > .cut-edge")
   on_plan = List.filled_by(9, at => ".scale-plan .seam:nth-of-type({at + 1})")
   for shape in on_bolts + on_plan { expect contrast_on(tab, shape) >= 4.5 }
+}
+
+// The page, the sheet, and each box in it that holds words. A data table scrolls in its region.
+const wordy = "html, .pattern, .pattern :is([role=region], td, p, li, small, dd, figcaption), .too-fine, .too-fine > *"
+
+fn expect_nothing_cut_off(tab: BrowserTab) {
+  // Phones both ways up, and each side of each width at which the layout changes.
+  for width in [320, 360, 390, 480, 667, 767, 768, 844, 895, 896, 1024, 1199, 1200, 1440] {
+    tab.resize(width, 740)
+    expect (width, tab.overflows_horizontally(css(wordy))) == (width, false)
+  }
+
+  tab.resize(703, 1000)
+  tab.set_printing(true)
+  expect not tab.overflows_horizontally(css(wordy))
+}
+
+test "no size, name or note is cut off at any width, on either ruler and with the longest names" {
+  set_time_limit(480s)
+  (shown, chosen) = each(
+    (samples.nine_squares(), Sizing { ..lap_quilt, longest: 864 }),
+    (samples.nine_squares(), Sizing { ..samples.with_linen(58, 108), fabric_width: 864 }),
+    (samples.twenty_four_squares(), samples.with_linen(100, 108)),
+  )
+  tab = bred.pattern_of(Quilt(shown), measure.converted(chosen, Ruler.all[each(0, 1)]))
+  tab.click("Fabrics")
+  tab.type("Name of fabric 2", "W".repeat(24))
+  tab.type("Name of fabric 4", "Grandmother's wool shawl")
+  tab.click("Pattern")
+  expect cells(tab, 2).has("{"W".repeat(24)} #2")
+  expect_nothing_cut_off(tab)
+}
+
+test "the warning's longest offer isn't cut off at any width" {
+  set_time_limit(240s)
+  coarse = measure.converted(Sizing { ..samples.exactly(70, 90), smallest: 20 }, :centimeters)
+  tab = bred.first_pattern(coarse)
+  expect tab.texts(css(".too-fine button")) == ["Make it 225 by 230 cm, with 137 cm fabric"]
+  expect_nothing_cut_off(tab)
 }
