@@ -25,7 +25,7 @@ pub view CuttingList(pieces: [Piece], stash: Stash, units: Ruler) {
   ]
   live table = data_table.table(@lines, line => line.letter, @columns, default_sort: "letter")
 
-  <data_table.Table table={@table} label="Cutting list" cards={false} class="cutting-list">
+  <data_table.Table table={@table} label="Cutting list" class="cutting-list in-pane">
     view cell(line, field) {
       match field {
         "letter" => <span class="piece">{line.letter}</span>
@@ -57,7 +57,7 @@ pub view BorderList(parts: [Part], stash: Stash, units: Ruler) {
   live table = data_table.table(@lines, line => line.name, @columns)
   live usual = border.usual_inner_width(units)
 
-  <data_table.Table table={@table} label="Borders to cut" cards={false} class="border-list">
+  <data_table.Table table={@table} label="Borders to cut" class="border-list in-pane">
     view cell(line, field) {
       part = parts.get(line.at) else return
       match field {

@@ -19,3 +19,22 @@ test "a phone shows each piece's name, fabric and sizes whole" {
     expect not tab.overflows_horizontally(css("html, .cutting-list, .border-list, tbody td"))
   }
 }
+
+test "the rows are cards on a phone, which can still be sorted, and a table on a desk or on paper" {
+  set_time_limit(240s)
+  tab = bred.first_pattern(samples.with_linen(90, 100))
+  tab.resize(320, 740)
+  tab.type(css(".cutting-list select"), "Cut square, ascending")
+  expect first_row(tab, ".cutting-list") == ["I", "Madder #1", "2⅝ in", "2⅛ in"]
+  expect not is_one_line(tab)
+  tab.resize(1200, 740)
+  expect is_one_line(tab)
+  tab.resize(703, 1000)
+  tab.set_printing(true)
+  expect is_one_line(tab)
+}
+
+fn is_one_line(tab: BrowserTab) -> Bool {
+  cells = tab.bounding_boxes(css(".border-list tbody tr:first-child td"))
+  cells.all(it => it.y == cells[0].y)
+}

@@ -312,8 +312,9 @@ test "both diagrams can be read on paper, whatever the fabrics' colors" {
   for shape in on_bolts + on_plan { expect contrast_on(tab, shape) >= 4.5 }
 }
 
-// The page, the sheet, and each box in it that holds words. A data table scrolls in its region.
-const wordy = "html, .pattern, .pattern :is([role=region], td, p, li, small, dd, figcaption), .too-fine, .too-fine > *"
+// The page, the box that clips a printout, and each box that holds words. A data table scrolls in
+// its region.
+const wordy = "html, .workroom, .pattern :is([role=region], td, p, li, small, dd, figcaption), .too-fine, .too-fine > *"
 
 fn expect_nothing_cut_off(tab: BrowserTab) {
   // Phones both ways up, and each side of each width at which the layout changes.

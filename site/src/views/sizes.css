@@ -23,3 +23,4 @@ select { width: 100%; min-width: 0; }
 }
 
 .too-fine p { flex: 1 1 18rem; }
+.too-fine button { max-width: 100%; height: auto; padding-block: 0.4rem; white-space: normal; }
