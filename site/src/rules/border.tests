@@ -73,9 +73,12 @@ test "an inner border is never under the smallest piece" {
     == "IL1 2, IR1 2, IT1 2, IB1 2, L1 12⅞, R1 13, T1 9, B1 9"
 }
 
-test "an inner border takes all of a side where the rest would be under the smallest piece" {
+test "an inner border takes all of a side that has no room for two strips, and all of its opposite" {
   // The left has 1⅞ inches of room, the right has 2, and the top and the bottom have 1.
-  expect widths(with_linen(70, 74)) == "IL1 1⅞, IR1 1, IT1 1, IB1 1, R1 1"
+  expect widths(with_linen(70, 74)) == "IL1 1⅞, IR1 2, IT1 1, IB1 1"
+
+  // The top and the bottom now have 3, and are split as usual.
+  expect widths(with_linen(74, 74)) == "IL1 1⅞, IR1 2, IT1 1, IB1 1, T1 2, B1 2"
 }
 
 test "an inner border is no wider than the border that it's part of" {

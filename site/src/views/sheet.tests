@@ -278,6 +278,24 @@ test "the cutting list says when the inner border isn't an inch wide, and only t
   expect tab.has_text(css(".other-width"), "The inner border isn't 1 in wide on every side.")
 }
 
+test "an inner border that takes all of the left takes all of the right too" {
+  set_time_limit(120s)
+  inner = "2 of 2⅜ × 34½ in, 2 of 2½ × 34½ in, 4 of 1½ × 37½ in"
+  names = "IL1 IL2 IR1 IR2 IT1 IT2 IB1 IB2"
+  (width, all_names, sizes, midnight, steps) = each(
+    ("70 in", names, inner, "1¼ yd", 18),
+    ("74 in", "{names} T1 T2 B1 B2", "{inner}, 4 of 2½ × 37½ in", "1½ yd", 22),
+  )
+  tab = open_exact(width, "74 in")
+  tab.type("Inner border", "Linen #4")
+  expect tab.has_text(css(".unit"), "each unit is 2⅛ in.")
+  expect border_cells(tab, 1).map(it => it.cut(',').0).join(" ") == all_names
+  expect tally(tab, 3) == sizes and tab.count(css(".steps li")) == steps
+  expect tab.texts(css(".bolts p")).has("Linen #4 1⅛ yd")
+  expect tab.texts(css(".bolts p")).has("Midnight #2 {midnight}")
+  expect tab.has_text(css(".other-width"), "The inner border isn't 1 in wide on every side.")
+}
+
 test "a tall quilt's unit is set by its height" {
   tab = bred.largest_pattern(true).tab
   expect tab.has_text(css(".unit"), "212 by 224 units, and each unit is 1 cm.")
