@@ -104,6 +104,11 @@ pub fn parts(tiling: Tiling, sizing: Sizing) -> List<Part> {
     }
   }
 
+  // No quilt is lopsided, since each part has its like on the opposite side.
+  claim every part in result {
+    any other in result { mirrors(part, other) }
+  }
+
   // With an inner border, no square can melt into the outer one, even at a corner.
   claim every part in result {
     sizing.inner_slot is none
@@ -142,6 +147,16 @@ pub fn parts(tiling: Tiling, sizing: Sizing) -> List<Part> {
 
   surround(:inner, inner_slot, squares, framed, sizing)
     + surround(:outer, sizing.border_slot, framed, quilt, sizing)
+}
+
+// They're the same part of the same strip on opposite sides, but for one mark of width.
+spec fn mirrors(one: Part, other: Part) -> Bool {
+  (one.edge, other.edge) is (:left, :right) | (:right, :left) | (:top, :bottom) | (:bottom, :top)
+    and one.ring == other.ring
+    and one.slot == other.slot
+    and one.number == other.number
+    and one.length == other.length
+    and (one.width - other.width).abs() <= 1
 }
 
 spec fn are_apart(one: Area, other: Area) -> Bool {
