@@ -105,9 +105,7 @@ pub fn parts(tiling: Tiling, sizing: Sizing) -> List<Part> {
   }
 
   // No quilt is lopsided, since each part has its like on the opposite side.
-  claim every part in result {
-    any other in result { mirrors(part, other) }
-  }
+  claim is_symmetric(result)
 
   // With an inner border, no square can melt into the outer one, even at a corner.
   claim every part in result {
@@ -118,7 +116,11 @@ pub fn parts(tiling: Tiling, sizing: Sizing) -> List<Part> {
 
   claim every part in result {
     part.ring == :outer
-      or part.width == inner_width(room_at(part.edge, middle(tiling, sizing), whole), sizing)
+      or part.width == inner_width(
+        room_at(part.edge, middle(tiling, sizing), whole),
+        room_at(opposite(part.edge), middle(tiling, sizing), whole),
+        sizing,
+      )
   }
 
   if not sizing.is_exact or not sizing.can_sew(tiling) { return [] }
@@ -137,21 +139,37 @@ pub fn parts(tiling: Tiling, sizing: Sizing) -> List<Part> {
   inner_slot =
     sizing.inner_slot else return surround(:outer, sizing.border_slot, squares, quilt, sizing)
 
-  (before, above) = (inner_width(left, sizing), inner_width(top, sizing))
+  (right_room, bottom_room) = (across - right, down - bottom)
+  (before, above) = (inner_width(left, right_room, sizing), inner_width(top, bottom_room, sizing))
   framed = Area {
     left: left - before,
     top: top - above,
-    width: before + width + inner_width(across - right, sizing),
-    height: above + height + inner_width(down - bottom, sizing),
+    width: before + width + inner_width(right_room, left, sizing),
+    height: above + height + inner_width(bottom_room, top, sizing),
   }
 
   surround(:inner, inner_slot, squares, framed, sizing)
     + surround(:outer, sizing.border_slot, framed, quilt, sizing)
 }
 
+spec fn opposite(edge: Edge) -> Edge {
+  match edge {
+    :left => :right
+    :right => :left
+    :top => :bottom
+    :bottom => :top
+  }
+}
+
+spec fn is_symmetric(all: [Part]) -> Bool {
+  every part in all {
+    any other in all { mirrors(part, other) }
+  }
+}
+
 // They're the same part of the same strip on opposite sides, but for one mark of width.
 spec fn mirrors(one: Part, other: Part) -> Bool {
-  (one.edge, other.edge) is (:left, :right) | (:right, :left) | (:top, :bottom) | (:bottom, :top)
+  other.edge == opposite(one.edge)
     and one.ring == other.ring
     and one.slot == other.slot
     and one.number == other.number
@@ -183,15 +201,18 @@ pub table usual_inner_width(units: Ruler) -> Size {
 }
 
 // How much of a border that's `room` wide goes to the inner one. Neither strip may finish under the
-// smallest piece, so it widens to that, and takes all of a border that has no room for both.
-fn inner_width(room: Size, sizing: Sizing) -> Size {
+// smallest piece, so it widens to that, and takes all of a border that has no room for both. So
+// that the two sides match, it also takes all if the border that's `facing` this one has none.
+fn inner_width(room: Size, facing: Size, sizing: Sizing) -> Size {
   spec inch = if sizing.ruler == :inches { 8 } else { 25 }
   claim result <= room and (result == 0) == (room == 0)
   claim if room >= sizing.smallest { can_split(room, result, sizing) }
-  claim if can_split(room, inch, sizing) { result == inch }
+  claim if can_split(room, inch, sizing) {
+    result == if facing - inch >= sizing.smallest { inch } else { room }
+  }
 
   wanted = max(usual_inner_width(sizing.ruler), sizing.smallest)
-  if room - wanted >= sizing.smallest { wanted } else { room }
+  if min(room, facing) - wanted >= sizing.smallest { wanted } else { room }
 }
 
 // Whether an inner border of this width, and any outer one that it leaves, can both be sewn.
@@ -202,6 +223,15 @@ spec fn can_split(room: Int, inner: Int, sizing: Sizing) -> Bool {
 // The four borders that bring `inside` out to `outside`. The top and the bottom take the corners.
 fn surround(ring: Ring, slot: Slot, inside: Area, outside: Area, sizing: Sizing) -> List<Part> {
   proved require some(slot) == slot_for(ring, sizing) and outside.holds(inside)
+  proved require are_alike(inside.left - outside.left, outside.right() - inside.right())
+  proved require are_alike(inside.top - outside.top, outside.bottom() - inside.bottom())
+  claim is_symmetric(result)
+  claim every x: Int {
+    every y: Int {
+      result.count(it => it.place.covers(x, y))
+        == Int(outside.covers(x, y) and not inside.covers(x, y))
+    }
+  }
 
   left = Area { ..inside, left: outside.left, width: inside.left - outside.left }
   right = Area { ..inside, left: inside.right(), width: outside.right() - inside.right() }
@@ -212,6 +242,11 @@ fn surround(ring: Ring, slot: Slot, inside: Area, outside: Area, sizing: Sizing)
     + divide(ring, :right, slot, right, sizing)
     + divide(ring, :top, slot, top, sizing)
     + divide(ring, :bottom, slot, bottom, sizing)
+}
+
+// Two widths differ by a mark at most, and neither is there without the other.
+spec fn are_alike(one: Int, other: Int) -> Bool {
+  (one - other).abs() <= 1 and (one == 0) == (other == 0)
 }
 
 // It's cut within its own fabric's width, and once its seams are taken in, it fills its place.
@@ -254,6 +289,17 @@ fn divide(ring: Ring, edge: Edge, slot: Slot, whole: Area, sizing: Sizing) -> Li
       min(part.width, part.length) >= min(sizing.smallest, min(whole.width, whole.height))
     }
   }
+
+  // How it's divided depends only on its length.
+  spec sides = if edge is :left | :right {
+    (whole.width, whole.height)
+  } else {
+    (whole.height, whole.width)
+  }
+
+  spec divided = shares(sides.1, sizing.fabric_width - 2 * sizing.allowance)
+  claim sides.0 == 0 or result.size == divided.size
+  claim every at, part in result { part.number == at + 1 and part.length == divided[at] }
 
   claim if whole.width == 0 or whole.height == 0 { result.is_empty() }
   claim every x: Int {

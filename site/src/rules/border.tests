@@ -139,7 +139,13 @@ test "any layout at any exact size has the unit and the parts of a slow model" (
   if tiling.squares.all(it => it.side * unit >= sizing.smallest) {
     (beside, above) = (across - unit * tiling.width, down - unit * tiling.height)
     rooms = [beside / 2, (beside + 1) / 2, above / 2, (above + 1) / 2]
-    inner = rooms.map(room => slow_inner(room, sizing))
+    var inner = rooms.map(room => slow_inner(room, sizing))
+
+    // If it takes all of one border, it takes all of the opposite one too.
+    for (one, other) in [(0, 1), (1, 0), (2, 3), (3, 2)] {
+      if inner[one] == rooms[one] { inner[other] = rooms[other] }
+    }
+
     (wide, high) = (unit * tiling.width, unit * tiling.height)
     for (ring, edge, width, length) in [
       (Ring.inner, Edge.left, inner[0], high),

@@ -71,7 +71,7 @@ pub view BorderList(parts: [Part], stash: Stash, units: Ruler) {
   <p class="muted">"A strip's second measure runs across the fabric, and along its border."</p>
   if parts.any(it => it.ring == :inner and it.width != @usual) {
     <p class="other-width">
-      "The inner border isn't {units.length(@usual)} wide on every side. It's never under your smallest piece, and it takes all of a border that has no room for two strips."
+      "The inner border isn't {units.length(@usual)} wide on every side. It's never under your smallest piece. It takes all of a border that has no room for two strips, and all of the opposite one."
     </p>
   }
 }
