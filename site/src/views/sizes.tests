@@ -80,6 +80,48 @@ test "an exact quilt that can't be sewn has no pattern until the warning's offer
     and tab.has_text(css(".unit"), "each unit is {unit}.")
 }
 
+// A layout of 17 by 26 units, whose 4-inch pieces only leave room for borders in a few sizes.
+fn open_tight_fit(width: Str, length: Str, cloth: Str) -> BrowserTab {
+  tab = open_tab("/")
+  tab.click("Exact size")
+  choose_size(tab, "36 in", "52 in", "108 in")
+  tab.click("Choose offspring 2")
+  choose_size(tab, width, length, cloth)
+  tab.type("Smallest piece you'll sew", "4 in")
+  tab
+}
+
+fn choose_size(tab: BrowserTab, width: Str, length: Str, cloth: Str) {
+  tab.type("Width", width)
+  tab.type("Length", length)
+  tab.type("Fabric width", cloth)
+}
+
+test "the warning offers the nearest size that works, if no larger one does" {
+  set_time_limit(240s)
+  (width, length, cloth, offered) = each(
+    ("76 in", "108 in", "108 in", "Make it 76 by 104 in"),
+    ("72 in", "108 in", "108 in", "Make it 76 by 104 in"),
+    ("70 in", "108 in", "40 in", "Make it 68 by 104 in, with 108 in fabric"),
+    ("70 in", "90 in", "40 in", "Make it 76 by 104 in, with 108 in fabric"),
+  )
+  tab = open_tight_fit(width, length, cloth)
+  expect tab.texts(css(".too-fine > *"))[1..] == [offered]
+  tab.click(offered)
+  tab.click("Pattern")
+  expect not tab.is_visible(css(".too-fine"))
+  expect tab.has_text(css(".unit"), "17 by 26 units, and each unit is 4 in.")
+  expect tab.value("Smallest piece you'll sew") == "32" and tab.value("Seam allowance") == "2"
+}
+
+test "the warning still says so when no size will do" {
+  set_time_limit(120s)
+  tab = open_tight_fit("70 in", "90 in", "40 in")
+  tab.type("Smallest piece you'll sew", "4¼ in")
+  expect tab.texts(css(".too-fine > *"))[1..]
+    == ["No size here is large enough. Allow smaller pieces, or pick another layout."]
+}
+
 test "centimeters are used everywhere, and are kept after a reload" {
   tab = open_tab("/")
   tab.type("Units", "Centimeters")
