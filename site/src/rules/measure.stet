@@ -101,6 +101,14 @@ pub fn remedy(sizing: Sizing, tiling: Tiling) -> Remedy {
       and not roomiest(sizing, :centimeters).can_sew(tiling)
   }
 
+  // It never denies that there's a size, when one on offer would do with her smallest piece.
+  claim if result is :smaller_pieces | :centimeters | :another_layout
+      and Measure.fabric_width.choices(sizing.ruler).has(sizing.fabric_width) {
+    every other: Sizing {
+      if is_on_offer(other, sizing) { not other.can_sew(tiling) }
+    }
+  }
+
   if sizing.is_exact {
     if least_enlargement(sizing, tiling) is some(larger) { return :enlarged(larger) }
   } else {
@@ -134,6 +142,20 @@ fn least_enlargement(sizing: Sizing, tiling: Tiling) -> Sizing? {
   }
 
   none
+}
+
+// She can get from `sizing` to `other` by the controls for the quilt's size and the fabric's width.
+spec fn is_on_offer(other: Sizing, sizing: Sizing) -> Bool {
+  Sizing { longest, width, length, fabric_width, .. } = other
+  Measure.fabric_width.choices(sizing.ruler).has(fabric_width)
+    and if sizing.is_exact {
+      other == Sizing { ..sizing, width, length, fabric_width }
+        and Measure.width.choices(sizing.ruler).has(width)
+        and Measure.length.choices(sizing.ruler).has(length)
+    } else {
+      other == Sizing { ..sizing, longest, fabric_width }
+        and Measure.longest.choices(sizing.ruler).has(longest)
+    }
 }
 
 // Only the quilt's measures and the fabric's width differ. They're on offer, and none is less.
