@@ -83,9 +83,15 @@ fn nearest(measure: Measure, sizing: Sizing, ruler: Ruler) -> Marks {
   closest else panic("every measure has choices")
 }
 
-// What to change when a layout can't be sewn. `longer` is for the longest side, and `enlarged` is
-// for an exact quilt. After `smaller_pieces`, it may need one of those too.
-pub type Remedy = longer(Marks) | enlarged(Sizing) | smaller_pieces | centimeters | another_layout
+// What to change when a layout can't be sewn. `longer` is for the longest side, and `enlarged` and
+// `reduced` are for an exact quilt. After `smaller_pieces`, it may need one of those too.
+pub type Remedy =
+  | longer(Marks)
+  | enlarged(Sizing)
+  | reduced(Sizing)
+  | smaller_pieces
+  | centimeters
+  | another_layout
 
 pub fn remedy(sizing: Sizing, tiling: Tiling) -> Remedy {
   claim match result {
@@ -93,6 +99,7 @@ pub fn remedy(sizing: Sizing, tiling: Tiling) -> Remedy {
       and Measure.longest.choices(sizing.ruler).has(longest)
       and Sizing { ..sizing, longest }.can_sew(tiling)
     :enlarged(larger) => sizing.is_exact and enlarges(larger, sizing) and larger.can_sew(tiling)
+    :reduced(other) => sizing.is_exact and is_nearest(other, sizing, tiling)
     :smaller_pieces => roomiest(sizing, sizing.ruler).can_sew(tiling)
     :centimeters => sizing.ruler == :inches
       and roomiest(sizing, :centimeters).can_sew(tiling)
@@ -111,6 +118,16 @@ pub fn remedy(sizing: Sizing, tiling: Tiling) -> Remedy {
 
   if sizing.is_exact {
     if least_enlargement(sizing, tiling) is some(larger) { return :enlarged(larger) }
+    if nearest_size(sizing, tiling) is some(other) { return :reduced(other) }
+
+    // Narrower fabric than hers needn't be tried.
+    prove every other: Sizing {
+      if is_on_offer(other, sizing)
+          and other.fabric_width < sizing.fabric_width
+          and other.can_sew(tiling) {
+        Sizing { ..other, fabric_width: sizing.fabric_width }.can_sew(tiling)
+      }
+    }
   } else {
     enough = Measure.longest.choices_from(sizing.length_needed(tiling), sizing.ruler)
     if enough.min() is some(longest) { return :longer(longest) }
@@ -142,6 +159,64 @@ fn least_enlargement(sizing: Sizing, tiling: Tiling) -> Sizing? {
   }
 
   none
+}
+
+// The narrowest fabric that would do, and the size on it that's nearest to hers, larger or not.
+fn nearest_size(sizing: Sizing, tiling: Tiling) -> Sizing? {
+  require sizing.is_exact
+  claim match result {
+    some(best) => is_nearest(best, sizing, tiling)
+    none => every other: Sizing { not would_do(other, sizing, tiling) }
+  }
+
+  resizings(sizing).filter(it => it.can_sew(tiling)).min_by(it => rank(it, sizing))
+}
+
+// Every width and length on offer, on her fabric and on each wider one.
+fn resizings(sizing: Sizing) -> List<Sizing> {
+  require sizing.is_exact
+  claim every other: Sizing {
+    result.has(other) == (is_on_offer(other, sizing) and other.fabric_width >= sizing.fabric_width)
+  }
+
+  (widths, lengths) = (Measure.width.choices(sizing.ruler), Measure.length.choices(sizing.ruler))
+  fabrics = Measure.fabric_width.choices_from(sizing.fabric_width, sizing.ruler)
+  choices = pairs(fabrics, pairs(widths, lengths))
+  prove every other: Sizing {
+    if is_on_offer(other, sizing) and other.fabric_width >= sizing.fabric_width {
+      choices.has((other.fabric_width, (other.width, other.length)))
+    }
+  }
+
+  choices.map(((fabric_width, (width, length))) => Sizing { ..sizing, width, length, fabric_width })
+}
+
+// Each of `firsts` with each of `seconds`.
+fn pairs<A: Copy + Equal, B: Copy + Equal>(firsts: [A], seconds: [B]) -> List<(A, B)> {
+  claim every pair in result { firsts.has(pair.0) and seconds.has(pair.1) }
+  claim every first in firsts {
+    every second in seconds { result.has((first, second)) }
+  }
+
+  firsts.flat_map(first => seconds.map(second => (first, second)))
+}
+
+// The lowest comes first: the narrowest fabric, the least change, the greatest area, the least
+// width.
+fn rank(other: Sizing, sizing: Sizing) -> (Int, Int, Int, Int) {
+  change = (other.width - sizing.width).abs() + (other.length - sizing.length).abs()
+  (other.fabric_width, change, -other.width * other.length, other.width)
+}
+
+spec fn is_nearest(best: Sizing, sizing: Sizing, tiling: Tiling) -> Bool {
+  would_do(best, sizing, tiling) and every other: Sizing {
+    if would_do(other, sizing, tiling) { rank(best, sizing) <= rank(other, sizing) }
+  }
+}
+
+// It's on offer and can be sewn, from her fabric or a wider one.
+spec fn would_do(other: Sizing, sizing: Sizing, tiling: Tiling) -> Bool {
+  is_on_offer(other, sizing) and other.fabric_width >= sizing.fabric_width and other.can_sew(tiling)
 }
 
 // She can get from `sizing` to `other` by the controls for the quilt's size and the fabric's width.

@@ -1,3 +1,4 @@
+import ./breeding
 import ./samples { exactly }
 import ./sizing { lap_quilt }
 
@@ -61,6 +62,38 @@ test "an exact quilt is offered a larger size, wider fabric or both, as it needs
   expect remedy(coarse, samples.metric_only().tiling) == :centimeters
 }
 
+// 17 by 26 units, with a smallest side of 1.
+fn tight_fit() -> Tiling {
+  small = Sizing { ..exactly(36, 52), fabric_width: 108 * 8 }
+  breeding.breed(samples.nine_squares(), small, breeding.Wishes {}, 1).offspring[1].tiling
+}
+
+// The offer for 4-inch pieces, as a width and a length in inches.
+fn offer_near(width: Int, length: Int) -> (Int, Int) {
+  chosen = Sizing { ..exactly(width, length), smallest: 32 }
+  :reduced(other) = remedy(chosen, tight_fit()) else panic("no larger size would do")
+  expect other
+    == Sizing { ..chosen, width: other.width, length: other.length, fabric_width: 108 * 8 }
+  (other.width / 8, other.length / 8)
+}
+
+test "where no larger size would do, the nearest is offered, and on a tie the greater" {
+  expect offer_near(70, 108) == (68, 104) and offer_near(108, 70) == (104, 68)
+  expect offer_near(16, 106) == (68, 104)
+  expect offer_near(72, 108) == (76, 104)
+  expect offer_near(108, 108) == (104, 104)
+}
+
+test "of two sizes that are as near and as great, the narrower is offered, on the narrowest fabric" {
+  // With 4-inch pieces its squares take 106 by 100 inches, and the largest is 57.
+  chosen = Sizing { ..exactly(108, 108), smallest: 32 }
+  tiling = samples.thirteen_squares().tiling
+  wanted = Sizing { ..chosen, width: 100 * 8, length: 106 * 8, fabric_width: 60 * 8 }
+  expect remedy(chosen, tiling) == :reduced(wanted)
+  expect remedy(Sizing { ..chosen, fabric_width: 108 * 8 }, tiling)
+    == :reduced(Sizing { ..wanted, fabric_width: 108 * 8 })
+}
+
 test "following the advice ends with an exact quilt that can be sewn" (seed: u32) {
   start = if seed % 2 == 0 { samples.nine_squares() } else { samples.metric_only() }
   tiling = samples.wandered(start, seed, 3).tiling
@@ -69,7 +102,7 @@ test "following the advice ends with an exact quilt that can be sewn" (seed: u32
     if chosen.can_sew(tiling) { break }
     match remedy(chosen, tiling) {
       :longer(_) => panic("that control is hidden")
-      :enlarged(larger) => chosen = copy larger
+      :enlarged(other) | :reduced(other) => chosen = copy other
       :smaller_pieces => chosen.smallest = Measure.smallest.choices(chosen.ruler)[0]
       :centimeters => chosen = converted(chosen, :centimeters)
       :another_layout => {

@@ -88,8 +88,8 @@ pub view TooFineWarning() {
             "Allow {@sizes.ruler.length(length)}"
           </button>
         }
-        :enlarged(larger) => {
-          <button on.click={preferences.use_sizes(larger)}>{offer(@sizes, larger)}</button>
+        :enlarged(other) | :reduced(other) => {
+          <button on.click={preferences.use_sizes(other)}>{offer(@sizes, other)}</button>
         }
         :smaller_pieces => {
           <p>"No size here is large enough. Allow smaller pieces, or pick another layout."</p>
@@ -104,10 +104,10 @@ pub view TooFineWarning() {
 }
 
 // Names just what would change.
-fn offer(now: Sizing, larger: Sizing) -> Text {
-  size = "{now.ruler.number(larger.width)} by {now.ruler.length(larger.length)}"
-  cloth = "{now.ruler.length(larger.fabric_width)} fabric"
-  if larger.fabric_width == now.fabric_width { return "Make it {size}" }
-  if larger.width == now.width and larger.length == now.length { return "Use {cloth}" }
+fn offer(now: Sizing, other: Sizing) -> Text {
+  size = "{now.ruler.number(other.width)} by {now.ruler.length(other.length)}"
+  cloth = "{now.ruler.length(other.fabric_width)} fabric"
+  if other.fabric_width == now.fabric_width { return "Make it {size}" }
+  if other.width == now.width and other.length == now.length { return "Use {cloth}" }
   "Make it {size}, with {cloth}"
 }
