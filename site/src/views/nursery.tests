@@ -109,6 +109,28 @@ test "the wishes steer the offspring" {
   expect tab.count(css(".litter .all-different")) == 6
 }
 
+const none_found = "None of these is all different."
+
+test "a hunt that finds nothing says so" {
+  set_time_limit(120s)
+  tab = open_tab("/")
+  tab.type("Smallest piece you'll sew", "5 in")
+  expect not tab.is_visible(none_found)
+  tab.click("Hunt for all different")
+  expect tab.count(css(".litter li")) == 6 and tab.is_visible(none_found)
+  tab.type("Smallest piece you'll sew", "4 in")
+  expect tab.is_visible(css("{child(1)} .all-different")) and not tab.is_visible(none_found)
+}
+
+test "a hunt with no offspring only says that none could be sewn" {
+  tab = open_tab("/")
+  tab.type("Longest side, at most", "16 in")
+  tab.type("Smallest piece you'll sew", "6 in")
+  tab.click("Hunt for all different")
+  expect tab.has_text(css("main"), "None of the offspring could be sewn.")
+  expect tab.count(css(".litter li")) == 0 and not tab.is_visible(none_found)
+}
+
 test "a saved quilt that doesn't grow gives way to the first one" {
   tab = open_tab("/")
   tab.click("Choose offspring 6")
