@@ -1,3 +1,4 @@
+import random
 import test_tabs { BrowserTab, css, open_tab }
 import ./reading { is_near, patches }
 
@@ -129,6 +130,30 @@ test "a hunt with no offspring only says that none could be sewn" {
   tab.click("Hunt for all different")
   expect tab.has_text(css("main"), "None of the offspring could be sewn.")
   expect tab.count(css(".litter li")) == 0 and not tab.is_visible(none_found)
+}
+
+test "through any breeding, the page says that a hunt has failed just when it has" {
+  set_time_limit(480s)
+  var rng = random.new(1), seen = Set<(Bool, Bool)>()
+  tab = open_tab("/")
+  for _ in 0..24 {
+    match rng.below(4) {
+      0 => tab.type("Smallest piece you'll sew", "{rng.between(1, 5)} in")
+      1 => tab.click(["Fewer", "Any", "More", "Exact size"][rng.below(4)])
+      2 => tab.click("Six more")
+      else => tab.click("Choose offspring 1")
+    }
+
+    if rng.chance(0.3) { tab.click("Hunt for all different") }
+    is_hunting = tab.is_checked("Hunt for all different")
+    has_none = tab.count(css(".litter .all-different")) == 0
+    has_offspring = tab.count(css(".litter li")) > 0
+    expect tab.is_visible(none_found) == (is_hunting and has_offspring and has_none)
+    seen.add((is_hunting, has_none))
+  }
+
+  // The switch was both on and off, for litters with one and without.
+  expect seen.size == 4
 }
 
 test "a saved quilt that doesn't grow gives way to the first one" {
