@@ -29,6 +29,7 @@ pub view Nursery() {
     <ul class="litter">
       for at, child in bench.offspring key at { <Child quilt={child} number={at + 1}/> }
     </ul>
+    <HuntNote/>
   }
   <WishControls/>
   <SizeControls/>
@@ -58,6 +59,17 @@ view Child(quilt: Quilt, number: Int) {
       <Caption tiling={quilt.layout.tiling} sizing={preferences.sizes}/>
     </p>
   </li>
+}
+
+// Other offspring fill the places when a hunt fails, so without this the switch would seem broken.
+view HuntNote() {
+  if preferences.wishes.all_different
+      and not bench.offspring.any(child => child.layout.tiling.is_all_different()) {
+    <p role="status">
+      <b>"None of these is all different."</b>
+      " Try “Six more”, a larger quilt or smaller pieces. It takes at least nine squares."
+    </p>
+  }
 }
 
 view WishControls() {
