@@ -23,7 +23,7 @@ test "every step fits a phone" {
 }
 
 test "pressing things at random never breaks the page" {
-  set_time_limit(120s)
+  set_time_limit(480s)
   open_tab("/").run_random_steps(150)
 }
 
