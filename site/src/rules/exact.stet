@@ -58,6 +58,8 @@ proof fn squares_fill_the_middle(
     is_sewn_over(it, x, y, unit, sizing.allowance) == it.square.covers(column, row)
   } by {
     scales(x, unit, it.square.left, it.square.side)
+
+    // A square scales going down just as it does across.
     scales(y, unit, it.square.top, it.square.side)
   }
 
