@@ -136,3 +136,21 @@ fn expect_enough(quilt: Bred, item: Str, pieces: [Wanted], bolt: Int) {
     expect reading.is_centered_on(tab, "{item} g:nth-of-type({at + 1}) text", cut)
   }
 }
+
+test "a fabric with no name and no squares is still listed and bought for the borders" {
+  set_time_limit(120s)
+  tab = open_tab("/")
+  tab.click("Fabrics")
+  tab.click("Square 6, of side 8, in Blush #6")
+  tab.type("Name of fabric 6", "")
+  tab.click("Pattern")
+  tab.click("Exact size")
+  tab.type("Border fabric", "Fabric #6")
+  expect tab.texts(css(".border-list .named")) == List<Text>.filled(10, "Fabric #6")
+  expect tab.texts(css(".cutting-list .named")).count(it => it != "Fabric #6") == 9
+
+  item = ".bolts li:nth-child(6)"
+  expect tab.texts(css("{item} p")) == ["Fabric #6 1½ yd"]
+  expect tab.texts(css("{item} small")) == ["0 in for squares, and 50¾ in for borders."]
+  expect tab.texts(css("{item} text")).join(" ") == "L1 L2 R1 R2 T1–T3 B1–B3"
+}

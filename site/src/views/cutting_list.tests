@@ -38,3 +38,21 @@ fn is_one_line(tab: BrowserTab) -> Bool {
   cells = tab.bounding_boxes(css(".border-list tbody tr:first-child td"))
   cells.all(it => it.y == cells[0].y)
 }
+
+fn names_in(tab: BrowserTab, list: Str) -> Text {
+  tab.texts(css("{list} .piece")).map(it => it.cut(',').0).join(" ")
+}
+
+test "each list is sorted by itself, and ties keep the order of the quilt's own pieces" {
+  set_time_limit(240s)
+  tab = bred.first_pattern(samples.with_linen(90, 100))
+  tab.resize(390, 740)
+  tab.type(css(".border-list select"), "Cut strip, descending")
+  inner = "IL1 IL2 IR1 IR2 IT1 IT2 IB1 IB2"
+  expect names_in(tab, ".border-list") == "R1 R2 L1 L2 T1 T2 T3 B1 B2 B3 {inner}"
+  expect names_in(tab, ".cutting-list") == "A B C D E F G H I"
+  tab.type(css(".border-list select"), "Default order")
+  expect names_in(tab, ".border-list") == "{inner} L1 L2 R1 R2 T1 T2 T3 B1 B2 B3"
+  tab.type(css(".cutting-list select"), "Fabric, ascending")
+  expect names_in(tab, ".cutting-list") == "F D A I B H G C E"
+}

@@ -189,3 +189,31 @@ test "breeding goes on when the browser can't save" {
   tab.click("Choose offspring 3")
   expect patches(tab, ".stage") == picked
 }
+
+test "a first visit has the same six offspring every time, and others for an exact size" {
+  tab = open_tab("/")
+  expect tab.texts(css(".litter .count")) == [9, 10, 10, 8, 10, 11].map(it => "{it} squares")
+  expect tab.texts(css(".litter .size")) == [
+    "53⅜ × 60⅜ in", "65⅝ × 65 in", "57½ × 47 in", "58⅛ × 65⅝ in", "63⅛ × 61¼ in", "58⅛ × 65⅞ in",
+  ]
+  for number in 1..=6 {
+    expect tab.is_visible(css("{child(number)} .all-different")) == (number <= 3)
+  }
+
+  expect tab.has_text(css(".discarded"), "Discarded 7 layouts ")
+  tab.click("Exact size")
+  expect tab.texts(css(".litter .count")) == [9, 10, 8, 9, 8, 8].map(it => "{it} squares")
+}
+
+test "with no offspring, wider fabric is only suggested for an exact size" {
+  tab = open_tab("/")
+  tab.click("Exact size")
+  tab.type("Width", "16 in")
+  tab.type("Length", "16 in")
+  tab.type("Smallest piece you'll sew", "6 in")
+  opening = "None of the offspring could be sewn. Try a larger quilt"
+  expect tab.texts(css(".panel .empty")) == ["{opening} or wider fabric, or allow smaller pieces."]
+  tab.click("Exact size")
+  tab.type("Longest side, at most", "16 in")
+  expect tab.texts(css(".panel .empty")) == ["{opening}, or allow smaller pieces."]
+}

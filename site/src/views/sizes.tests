@@ -114,6 +114,22 @@ test "the warning offers the nearest size that works, if no larger one does" {
   expect tab.value("Smallest piece you'll sew") == "32" and tab.value("Seam allowance") == "2"
 }
 
+test "in centimeters too, the warning can offer a wider and shorter quilt" {
+  set_time_limit(120s)
+  tab = open_tab("/")
+  tab.click("Exact size")
+  choose_size(tab, "36 in", "52 in", "108 in")
+  tab.click("Choose offspring 2")
+  tab.type("Units", "Centimeters")
+  choose_size(tab, "180 cm", "270 cm", "102 cm")
+  tab.type("Smallest piece you'll sew", "10 cm")
+  tab.click("Make it 190 by 260 cm, with 274 cm fabric")
+  tab.click("Pattern")
+  expect tab.has_text(css(".unit"), "17 by 26 units, and each unit is 10 cm.")
+  expect tab.texts(css(".border-list .piece")) == ["L1, left", "R1, right"]
+  expect tab.texts(css(".border-list b")) == ["11.2 × 261.2 cm", "11.2 × 261.2 cm"]
+}
+
 test "the warning still says so when no size will do" {
   set_time_limit(120s)
   tab = open_tight_fit("70 in", "90 in", "40 in")
