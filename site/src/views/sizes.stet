@@ -1,6 +1,7 @@
 // The controls for a quilt's size, and the warning when it's too small to sew.
 import ../rules/fabric
 import ../rules/measure { Measure }
+import ../rules/remedy { remedy }
 import ../rules/ruler { Ruler }
 import ../rules/sizing { Sizing }
 import ../state/bench
@@ -82,13 +83,13 @@ pub view TooFineWarning() {
       <p>
         "At this size, a piece of your quilt would be under {@sizes.ruler.length(@sizes.smallest)}, or too fine for the ruler."
       </p>
-      match measure.remedy(@sizes, bench.layout.tiling) {
+      match remedy(@sizes, bench.layout.tiling) {
         :longer(length) => {
           <button on.click={preferences.set_length(:longest, length)}>
             "Allow {@sizes.ruler.length(length)}"
           </button>
         }
-        :enlarged(other) | :reduced(other) => {
+        :resized(other) => {
           <button on.click={preferences.use_sizes(other)}>{offer(@sizes, other)}</button>
         }
         :smaller_pieces => {
