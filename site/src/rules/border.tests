@@ -85,7 +85,8 @@ test "an inner border is no wider than the border that it's part of" {
   expect widths(Sizing { ..with_linen(70, 72), smallest: 4 }) == "IL1 ⅞, IR1 1, IT1 1, IB1 1"
 }
 
-// The ticket's rule, tried one unit at a time, on a quilt that's `across` by `down`.
+// Tries every unit on a quilt that's `across` by `down`, and keeps the largest at which the squares
+// fit the fabric, and the room each way is none or enough for two borders.
 fn slow_unit(tiling: Tiling, sizing: Sizing, across: Int, down: Int) -> Int {
   var best = 0
   for unit in 1..=across {

@@ -1,4 +1,3 @@
-import ./breeding
 import ./samples { exactly }
 import ./sizing { lap_quilt }
 
@@ -20,16 +19,10 @@ test "an exact quilt is offered a larger size, wider fabric or both, as it needs
   expect remedy(coarse, samples.metric_only().tiling) == :centimeters
 }
 
-// 17 by 26 units, with a smallest side of 1.
-fn tight_fit() -> Tiling {
-  small = Sizing { ..exactly(36, 52), fabric_width: 108 * 8 }
-  breeding.breed(samples.nine_squares(), small, breeding.Wishes {}, 1).offspring[1].tiling
-}
-
-// The offer for 4-inch pieces, as a width and a length in inches.
+// The offer for a tight fit with 4-inch pieces, as a width and a length in inches.
 fn offer_near(width: Int, length: Int) -> (Int, Int) {
   chosen = Sizing { ..exactly(width, length), smallest: 32 }
-  :resized(other) = remedy(chosen, tight_fit()) else panic("some size would do")
+  :resized(other) = remedy(chosen, samples.tight_fit().tiling) else panic("some size would do")
   expect other
     == Sizing { ..chosen, width: other.width, length: other.length, fabric_width: 108 * 8 }
   (other.width / 8, other.length / 8)

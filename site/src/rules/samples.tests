@@ -62,6 +62,14 @@ pub fn thirteen_squares() -> Layout {
   ]))
 }
 
+// 17 by 26, with sides from 17 down to 1.
+pub fn tight_fit() -> Layout {
+  grown(network_of([
+    (0, 5, 2, 0), (0, 2, 0, 2), (3, 1, 4, 2), (1, 4, 4, 2), (2, 5, 0, 1), (2, 3, 5, 2),
+    (3, 5, 1, 3), (3, 4, 3, 4), (4, 5, 3, 2), (2, 3, 1, 5),
+  ]))
+}
+
 // 1121 by 1091, which is more units than the longest quilt has eighths of an inch.
 pub fn metric_only() -> Layout {
   grown(network_of([

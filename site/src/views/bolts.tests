@@ -3,12 +3,12 @@ import ../rules/samples
 import ../rules/tape { marks_in }
 import ./bred { Bred, Wanted }
 import ./reading { is_near, rect_at }
+import ./visits { first_pattern, open_pattern }
 
 with test_tabs
 
 test "each fabric's length is enough for its pieces" {
-  tab = open_tab("/")
-  tab.click("Pattern")
+  tab = open_pattern()
 
   // Only Ochre's two pieces, of 28½ and 14½ inches, don't fit side by side.
   expect tab.texts(css(".bolts p")) == [
@@ -24,16 +24,14 @@ test "each fabric's length is enough for its pieces" {
 }
 
 test "a piece that's wider than the bolt is pointed out" {
-  tab = open_tab("/")
-  tab.click("Pattern")
+  tab = open_pattern()
   expect tab.count(css(".bolts small")) == 0
   tab.type("Longest side, at most", "80 in")
   expect tab.texts(css(".bolts small")) == ["Needs wide fabric, of at least 43¼ in."]
 }
 
 test "wider fabric leaves a piece as it is, and it's no longer pointed out" {
-  tab = open_tab("/")
-  tab.click("Pattern")
+  tab = open_pattern()
   tab.type("Longest side, at most", "96 in")
   expect tab.texts(css(".bolts small"))[0] == "Needs wide fabric, of at least 52¼ in."
   tab.type("Fabric width", "54 in")
@@ -42,8 +40,7 @@ test "wider fabric leaves a piece as it is, and it's no longer pointed out" {
 }
 
 test "pieces go side by side when the fabric is wide enough" {
-  tab = open_tab("/")
-  tab.click("Pattern")
+  tab = open_pattern()
   tab.type("Fabric width", "54 in")
   expect tab.texts(css(".bolts p"))[2] == "Ochre #3 ⅞ yd"
 }
@@ -57,7 +54,7 @@ test "a fabric that's painted out isn't bought" {
 }
 
 test "each part of a border takes its own strip, after that fabric's squares" {
-  tab = bred.first_pattern(samples.exactly(70, 90))
+  tab = first_pattern(samples.exactly(70, 90))
   item = ".bolts li:nth-child(2)"
   expect tab.texts(css("{item} p")) == ["Midnight #2 2⅝ yd"]
   expect tab.texts(css(".bolts small")) == ["41⅜ in for squares, and 50¾ in for borders."]
@@ -77,14 +74,14 @@ test "each part of a border takes its own strip, after that fabric's squares" {
 }
 
 test "an inner border's fabric is bought for just the sides that have a border" {
-  tab = bred.first_pattern(samples.with_linen(64, 72))
+  tab = first_pattern(samples.with_linen(64, 72))
   expect tab.texts(css(".bolts p"))[3] == "Linen #4 ¾ yd"
   tab.type("Length", "66 in")
   expect tab.texts(css(".bolts p"))[3] == "Linen #4 ⅝ yd" and tab.count(css(".part")) == 0
 }
 
 test "on a fabric that has both borders, the inner one's strips come first" {
-  tab = bred.first_pattern(Sizing { ..samples.exactly(90, 100), inner_slot: 1 })
+  tab = first_pattern(Sizing { ..samples.exactly(90, 100), inner_slot: 1 })
   item = ".bolts li:nth-child(2)"
   expect tab.texts(css("{item} b")) == ["4⅞ yd"] and tab.texts(css(".bolts b"))[3] == "⅝ yd"
   expect tab.texts(css(".bolts small")) == ["41⅜ in for squares, and 132¾ in for borders."]

@@ -1,13 +1,11 @@
 // Bred quilts for the pattern's tests. What each should need is worked out here from its picture,
 // with none of the rules that the page uses.
-import json
 import test_tabs { BrowserTab, css, open_tab }
-import ../rules/design { Design }
 import ../rules/quilt { Quilt }
 import ../rules/samples
-import ../rules/sizing { Sizing }
 import ../rules/tape { digits, marks_in }
 import ./reading { Drawn }
+import ./visits
 
 // Every length here is in marks. `left`, `top` and `side` place a piece on the finished quilt.
 pub data Wanted { letter: Text, slot: Int, left: Int, top: Int, side: Int, cut: Int }
@@ -24,26 +22,12 @@ type Origin = picked(wish: Text, times: Int) | largest
 // A test that calls this runs for each of these quilts, on both rulers.
 pub fn each_pattern() -> Bred {
   origin = each(Origin.picked("Fewer", 1), Origin.picked("More", 6), Origin.largest)
-  open_pattern(origin, each(false, true))
+  open_bred(origin, each(false, true))
 }
 
-pub fn largest_pattern(is_metric: Bool) -> Bred { open_pattern(:largest, is_metric) }
+pub fn largest_pattern(is_metric: Bool) -> Bred { open_bred(:largest, is_metric) }
 
-pub fn pattern_of(shown: Quilt, sizes: Sizing) -> BrowserTab {
-  tab = open_tab("/")
-  tab.store(:local, "sizing", json.encode(sizes))
-  take_up(tab, shown)
-  tab.click("Pattern")
-  tab
-}
-
-pub fn first_pattern(sizes: Sizing) -> BrowserTab { pattern_of(design.first_quilt, sizes) }
-
-fn take_up(tab: BrowserTab, shown: Quilt) {
-  tab.store(:local, "bench", `{"seed":1,"design":` + json.encode(Design(shown)) + `}`)
-}
-
-fn open_pattern(origin: Origin, is_metric: Bool) -> Bred {
+fn open_bred(origin: Origin, is_metric: Bool) -> Bred {
   tab = open_tab("/")
   (longest, seam) = if is_metric { ("235 cm", "0.7 cm") } else { ("102 in", "⅜ in") }
   if is_metric { tab.type("Units", "Centimeters") }
@@ -54,7 +38,7 @@ fn open_pattern(origin: Origin, is_metric: Bool) -> Bred {
       tab.click(wish)
       for _ in 0..times { tab.click("Choose offspring 2") }
     }
-    :largest => take_up(tab, Quilt(samples.twenty_four_squares()))
+    :largest => visits.take_up(tab, Quilt(samples.twenty_four_squares()))
   }
 
   // The picture's longer side is 1000, and each square is labeled with its side in units.

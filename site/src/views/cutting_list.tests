@@ -1,6 +1,6 @@
 import test_tabs { BrowserTab, css }
 import ../rules/samples
-import ./bred
+import ./visits { first_pattern, put_on_paper }
 
 with test_tabs
 
@@ -10,7 +10,7 @@ fn first_row(tab: BrowserTab, list: Str) -> List<Text> {
 
 test "a phone shows each piece's name, fabric and sizes whole" {
   set_time_limit(240s)
-  tab = bred.first_pattern(samples.with_linen(90, 100))
+  tab = first_pattern(samples.with_linen(90, 100))
   for width in [320, 375, 390] {
     tab.resize(width, 740)
     expect first_row(tab, ".cutting-list") == ["A", "Madder #1", "38¾ in", "38¼ in"]
@@ -22,15 +22,14 @@ test "a phone shows each piece's name, fabric and sizes whole" {
 
 test "the rows are cards on a phone, which can still be sorted, and a table on a desk or on paper" {
   set_time_limit(240s)
-  tab = bred.first_pattern(samples.with_linen(90, 100))
+  tab = first_pattern(samples.with_linen(90, 100))
   tab.resize(320, 740)
   tab.type(css(".cutting-list select"), "Cut square, ascending")
   expect first_row(tab, ".cutting-list") == ["I", "Madder #1", "2⅝ in", "2⅛ in"]
   expect not is_one_line(tab)
   tab.resize(1200, 740)
   expect is_one_line(tab)
-  tab.resize(703, 1000)
-  tab.set_printing(true)
+  put_on_paper(tab)
   expect is_one_line(tab)
 }
 
@@ -45,7 +44,7 @@ fn names_in(tab: BrowserTab, list: Str) -> Text {
 
 test "each list is sorted by itself, and ties keep the order of the quilt's own pieces" {
   set_time_limit(240s)
-  tab = bred.first_pattern(samples.with_linen(90, 100))
+  tab = first_pattern(samples.with_linen(90, 100))
   tab.resize(390, 740)
   tab.type(css(".border-list select"), "Cut strip, descending")
   inner = "IL1 IL2 IR1 IR2 IT1 IT2 IB1 IB2"

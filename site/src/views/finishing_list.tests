@@ -1,10 +1,10 @@
-import test_tabs { css, open_tab }
+import test_tabs { css }
+import ./visits { open_pattern }
 
 with test_tabs
 
 test "the pattern lists batting, backing and binding for its size and the fabric's width" {
-  tab = open_tab("/")
-  tab.click("Pattern")
+  tab = open_pattern()
   expect tab.texts(css(".finishing dt")) == ["Batting", "Backing", "Binding"]
   expect tab.texts(css(".finishing dd"))
     == ["74 × 72 in", "2 panels of 72 in, 4 yd", "8 strips, ⅝ yd"]

@@ -2,8 +2,8 @@ import test_tabs { BrowserTab, css }
 import ../rules/quilt { Quilt }
 import ../rules/samples
 import ../rules/sizing { Sizing, lap_quilt }
-import ./bred
 import ./reading { Drawn, is_near, number_at, rect_at }
+import ./visits { first_pattern, pattern_of }
 
 with test_tabs
 
@@ -11,7 +11,7 @@ const king_size = Sizing { ..lap_quilt, longest: 864, smallest: 4, allowance: 2 
 
 test "two half-inch pieces of a king-size quilt don't have their letters on top of each other" {
   set_time_limit(120s)
-  tab = bred.pattern_of(Quilt(samples.twin_specks()), king_size)
+  tab = pattern_of(Quilt(samples.twin_specks()), king_size)
   k = tab.bounding_box(css(".scale-plan text", text: "K"))
   expect not k.overlaps(tab.bounding_box(css(".scale-plan text", text: "L")))
 }
@@ -66,7 +66,7 @@ fn expect_readable(tab: BrowserTab, svg: Str, pieces: [Drawn], letters: [Drawn])
 test "on both diagrams, each letter is clear of the rest, and in its piece or joined to it" {
   set_time_limit(240s)
   shown = fine_quilt(each(0..6))
-  (tab, count) = (bred.pattern_of(shown, king_size), shown.slots.size)
+  (tab, count) = (pattern_of(shown, king_size), shown.slots.size)
 
   cuts = List.filled_by(count, at => rect_at(tab, ".bolts g:nth-of-type({at + 1}) .cut-edge"))
   on_cuts = List.filled_by(count, at => {
@@ -103,7 +103,7 @@ fn listed(tab: BrowserTab) -> List<Text> {
 
 test "on both diagrams, no name of a thin border's part is printed over another label or a thin part" {
   set_time_limit(120s)
-  tab = bred.first_pattern(
+  tab = first_pattern(
     each(
       samples.exactly(70, 90),
       Sizing { ..samples.exactly(66, 68), smallest: 4 },
@@ -124,11 +124,7 @@ test "on both diagrams, no name of a thin border's part is printed over another 
 }
 
 test "on the plan, the lines to two thin borders' names keep apart" {
-  tab = bred.first_pattern(Sizing {
-    ..samples.with_linen(104, 108),
-    smallest: 4,
-    fabric_width: 60 * 8,
-  })
+  tab = first_pattern(Sizing { ..samples.with_linen(104, 108), smallest: 4, fabric_width: 60 * 8 })
 
   lines = tab.bounding_boxes(css(".scale-plan line"))
   expect lines.size == 16 and lines.all(it => lines.count(other => it.overlaps(other)) == 1)

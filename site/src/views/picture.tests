@@ -1,12 +1,12 @@
 import test_tabs { css }
 import ../rules/samples { exactly }
-import ./bred
 import ./reading { is_near, last_rects, patches, rect_at }
+import ./visits { first_pattern }
 
 with test_tabs
 
 test "an exact quilt's picture has its borders, and what's drawn over it keeps to the squares" {
-  tab = bred.first_pattern(exactly(70, 90))
+  tab = first_pattern(exactly(70, 90))
   tab.click("Circuit")
   expect tab.texts(css(".stage .caption > *")) == ["9 squares", "90 × 70 in", "All different"]
 
@@ -29,7 +29,7 @@ test "an exact quilt's picture has its borders, and what's drawn over it keeps t
 }
 
 test "an inner border is pictured between the squares and the outer one" {
-  tab = bred.first_pattern(samples.with_linen(90, 100))
+  tab = first_pattern(samples.with_linen(90, 100))
   inch = 1000.0 / 100.0
   corner = (0.0, 5.0 * inch)
   parts = last_rects(tab, ".preview .picture", "part")
@@ -45,7 +45,7 @@ test "an inner border is pictured between the squares and the outer one" {
 
 test "each offspring and favorite is pictured at the exact size, with no gap or overlap" {
   set_time_limit(120s)
-  tab = bred.first_pattern(each(exactly(70, 90), samples.with_linen(70, 90)))
+  tab = first_pattern(each(exactly(70, 90), samples.with_linen(70, 90)))
   tab.click("Breed")
   tab.click("Keep this quilt")
   for place in List.filled_by(6, at => ".litter li:nth-child({at + 1})") + [".shelf li"] {
@@ -70,7 +70,7 @@ test "each offspring and favorite is pictured at the exact size, with no gap or 
 }
 
 test "an exact quilt that can't be sewn is pictured without borders" {
-  tab = bred.first_pattern(Sizing { ..exactly(90, 100), smallest: 20 })
+  tab = first_pattern(Sizing { ..exactly(90, 100), smallest: 20 })
   tab.click("Breed")
   expect tab.count(css(".stage .part")) == 0 and reading.fill_a_rectangle(patches(tab, ".stage"))
 }

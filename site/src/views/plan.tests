@@ -5,6 +5,7 @@ import ../rules/sizing { Sizing, lap_quilt }
 import ../rules/tape { marks_in }
 import ./bred { Bred }
 import ./reading { is_near, rect_at }
+import ./visits { first_pattern, paper_width, pattern_of, put_on_paper }
 
 with test_tabs
 
@@ -41,8 +42,7 @@ test "a bred quilt's plan has each piece in its place, with its own label and cu
 test "a tall quilt and its corner print at the scales that they state, on both rulers" {
   set_time_limit(120s)
   Bred { tab, is_metric, long, pieces, .. } = bred.largest_pattern(each(false, true))
-  tab.resize(703, 1000)
-  tab.set_printing(true)
+  put_on_paper(tab)
   expect not tab.overflows_horizontally(css("html"))
 
   // The quilt is 224 cm or 84 inches tall, and the plan has 17 cm.
@@ -55,7 +55,7 @@ test "a tall quilt and its corner print at the scales that they state, on both r
   boxes = tab.bounding_boxes(css(".scale-plan .seam"))
   plan = tab.bounding_box(css(".scale-plan svg"))
   expect boxes.all(it => plan.y <= it.y and it.y + it.height <= plan.y + plan.height)
-  expect boxes.all(it => 0.0 <= it.x and it.x + it.width <= 703.0)
+  expect boxes.all(it => 0.0 <= it.x and it.x + it.width <= F64(paper_width))
   for at, piece in pieces {
     expect (boxes[at].x - boxes[0].x - F64(piece.left - pieces[0].left) * mark).abs() < 0.1
     expect (boxes[at].y - boxes[0].y - F64(piece.top - pieces[0].top) * mark).abs() < 0.1
@@ -67,9 +67,8 @@ test "a tall quilt and its corner print at the scales that they state, on both r
 test "a cushion's wide allowances are on the paper, and clear of the caption" {
   set_time_limit(120s)
   cushion = Sizing { ..lap_quilt, longest: 128, smallest: 4, allowance: 5 }
-  tab = bred.pattern_of(Quilt(samples.thirteen_squares()), cushion)
-  tab.resize(703, 1000)
-  tab.set_printing(true)
+  tab = pattern_of(Quilt(samples.thirteen_squares()), cushion)
+  put_on_paper(tab)
   (sheet, plan) = (tab.bounding_box(css(".pattern")), tab.bounding_box(css(".scale-plan svg")))
   edges = tab.bounding_boxes(css(".scale-plan .cut-edge"))
   expect edges.count(it => sheet.x <= it.x and it.x + it.width <= sheet.x + sheet.width) == 13
@@ -77,7 +76,7 @@ test "a cushion's wide allowances are on the paper, and clear of the caption" {
 }
 
 test "an exact quilt's plan has each part of its borders, with a label and a cut edge" {
-  tab = bred.first_pattern(samples.exactly(70, 90))
+  tab = first_pattern(samples.exactly(70, 90))
   expect tab.texts(css(".scale-plan .part text")).join(" ")
     == "L1 cut 10⅜ × 34½ #2 L2 cut 10⅜ × 34½ #2 R1 cut 10½ × 34½ #2 R2 cut 10½ × 34½ #2 T1 T2 T3 B1 B2 B3"
 
@@ -96,7 +95,7 @@ test "an exact quilt's plan has each part of its borders, with a label and a cut
 }
 
 test "the plan has the inner border's parts too, in their own fabric" {
-  tab = bred.first_pattern(samples.with_linen(64, 72))
+  tab = first_pattern(samples.with_linen(64, 72))
   expect tab.texts(css(".scale-plan .part text")).join(" ") == "IL1 IL2 IR1 IR2 L1 L2 R1 R2"
 
   inch = 1000.0 / 72.0
@@ -114,14 +113,13 @@ test "the plan has the inner border's parts too, in their own fabric" {
 
 test "an exact quilt prints at the scale that it states, borders and all" {
   set_time_limit(120s)
-  tab = bred.first_pattern(samples.exactly(70, 90))
-  tab.resize(703, 1000)
-  tab.set_printing(true)
+  tab = first_pattern(samples.exactly(70, 90))
+  put_on_paper(tab)
   expect tab.has_text(css(".scale-plan"), "Scale 1:14 ")
     and not tab.overflows_horizontally(css("html"))
 
   // The right border starts 80 inches from the left one, and an inch of paper is 96 pixels.
   boxes = tab.bounding_boxes(css(".scale-plan .seam.part"))
   expect (boxes[2].x - boxes[0].x - 80.0 / 14.0 * 96.0).abs() < 0.1
-  expect boxes.all(it => 0.0 <= it.x and it.x + it.width <= 703.0)
+  expect boxes.all(it => 0.0 <= it.x and it.x + it.width <= F64(paper_width))
 }

@@ -4,8 +4,8 @@ import ../rules/quilt { Quilt }
 import ../rules/samples { exactly, with_linen }
 import ../rules/sizing { Sizing }
 import ../rules/yardage
-import ./bred
 import ./reading { spelled_out }
+import ./visits { first_pattern, pattern_of }
 
 test "each thin strip is in one run, whose label names just its strips and is clear of the others" (
   seed: u32,
@@ -37,7 +37,7 @@ test "each thin strip is in one run, whose label names just its strips and is cl
 
 test "a bracket spans each run, from the end of its first strip to the end of its last"
     with test_tabs {
-  tab = bred.first_pattern(Sizing { ..exactly(72, 90), inner_slot: 1 })
+  tab = first_pattern(Sizing { ..exactly(72, 90), inner_slot: 1 })
   item = ".bolts li:nth-child(2)"
   expect tab.texts(css("{item} svg > text")) == ["L1", "L2", "R1", "R2"]
 
@@ -60,7 +60,7 @@ test "no run's label is on the cloth, or outside its diagram" with test_tabs {
 
   // On the wide fabric, the label is taller than its run, and reaches below the cloth.
   sizes = each(exactly(72, 90), Sizing { ..exactly(90, 100), fabric_width: 108 * 8 })
-  tab = bred.first_pattern(Sizing { ..sizes, inner_slot: 1 })
+  tab = first_pattern(Sizing { ..sizes, inner_slot: 1 })
   item = ".bolts li:nth-child(2)"
   (diagram, cloth) = (tab.bounding_box(css("{item} svg")), tab.bounding_box(css("{item} .spare")))
   labels = tab.bounding_boxes(css("{item} .run text"))
@@ -76,7 +76,7 @@ test "a tiny square's letter stands above the cloth, so that its line doesn't cr
   // Only the smallest square is in the inner border's fabric.
   quilt =
     Quilt.of(samples.nine_squares(), [0, 1, 2, 5, 2, 1, 4, 3, 4]) else panic("each has a fabric")
-  tab = bred.pattern_of(quilt, Sizing { ..with_linen(56, 58), fabric_width: 54 * 8 })
+  tab = pattern_of(quilt, Sizing { ..with_linen(56, 58), fabric_width: 54 * 8 })
   item = ".bolts li:nth-child(4)"
   expect tab.texts(css("{item} text")).join(" ") == "I IL1 IR1 IT1–IT2 IB1–IB2"
   expect reading.number_at(tab, "{item} g:first-of-type > text", "y") < 0.0

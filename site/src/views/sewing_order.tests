@@ -2,6 +2,7 @@ import test_tabs { css }
 import ../rules/samples { exactly, with_linen }
 import ../rules/sizing { Sizing }
 import ./bred { Bred, Wanted }
+import ./visits { first_pattern }
 
 with test_tabs
 
@@ -61,9 +62,7 @@ fn neighbors(ones: [Wanted], others: [Wanted]) -> List<Text> {
 }
 
 // The first quilt's squares take ten steps.
-fn last_steps(sizes: Sizing) -> List<Text> {
-  bred.first_pattern(sizes).texts(css(".steps li"))[10..]
-}
+fn last_steps(sizes: Sizing) -> List<Text> { first_pattern(sizes).texts(css(".steps li"))[10..] }
 
 test "the steps end by joining the borders' parts, and adding left, right, top and bottom" {
   expect last_steps(exactly(70, 90)) == [

@@ -10,14 +10,9 @@ import ../rules/sizing { Sizing, lap_quilt }
 import ../rules/tape { marks_in }
 import ./bred { Bred }
 import ./reading { is_near, rect_at }
+import ./visits { first_pattern, open_exact, open_pattern, pattern_of, put_on_paper }
 
 with test_tabs
-
-fn open_pattern() -> BrowserTab {
-  tab = open_tab("/")
-  tab.click("Pattern")
-  tab
-}
 
 fn cells(tab: BrowserTab, column: Int) -> List<Text> {
   tab.texts(css(".cutting-list tbody td:nth-child({column})"))
@@ -69,9 +64,7 @@ test "printing from any step gives only the pattern, at the scale that it states
   tab = open_tab("/")
   expect tab.is_visible("Six more") and not tab.is_visible(css(".pattern"))
 
-  // This is the width between the margins of A4 paper.
-  tab.resize(703, 1000)
-  tab.set_printing(true)
+  put_on_paper(tab)
   expect not tab.overflows_horizontally(css("html"))
   expect tab.is_visible(css(".pattern")) and not tab.is_visible("Six more")
   expect tab.has_text(css(".scale-plan"), "Scale 1:10 ")
@@ -128,15 +121,6 @@ test "a bred quilt's size and cutting list are those of its picture" {
   expect tab.attribute(css(".corner .seam"), "d") == "M44 {inset}H{inset}V24"
 }
 
-fn open_exact(width: Str, length: Str, units: Str = "Inches") -> BrowserTab {
-  tab = open_pattern()
-  tab.type("Units", units)
-  tab.click("Exact size")
-  tab.type("Width", width)
-  tab.type("Length", length)
-  tab
-}
-
 fn finishing_of(tab: BrowserTab) -> Text { tab.texts(css(".finishing dd")).join("; ") }
 
 // The values in one of the borders' columns, each with how many parts have it.
@@ -190,7 +174,7 @@ test "a quilt of 150 by 200 centimeters" {
 }
 
 test "the largest quilt's listed squares and parts add up to its exact size" {
-  tab = bred.pattern_of(Quilt(samples.twenty_four_squares()), samples.exactly(100, 108))
+  tab = pattern_of(Quilt(samples.twenty_four_squares()), samples.exactly(100, 108))
   expect border_cells(tab, 1).join("; ")
     == "L1, left; L2, left; L3, left; R1, right; R2, right; R3, right; T1, top; T2, top; T3, top; B1, bottom; B2, bottom; B3, bottom"
   expect border_cells(tab, 2).all(it => it == "Midnight #2") and cells(tab, 1).size == 24
@@ -206,7 +190,7 @@ test "the largest quilt's listed squares and parts add up to its exact size" {
 }
 
 test "the cutting list names the inner border's parts first, each with its own fabric" {
-  tab = bred.first_pattern(samples.with_linen(64, 72))
+  tab = first_pattern(samples.with_linen(64, 72))
   expect border_cells(tab, 1).join("; ")
     == "IL1, inner left; IL2, inner left; IR1, inner right; IR2, inner right; L1, left; L2, left; R1, right; R2, right"
   expect tally(tab, 2) == "4 of Linen #4, 4 of Midnight #2"
@@ -271,7 +255,7 @@ test "an inner border in centimeters is 2.5 cm wide" {
 
 test "the cutting list says when the inner border isn't an inch wide, and only then" {
   set_time_limit(120s)
-  tab = bred.first_pattern(samples.with_linen(70, 90))
+  tab = first_pattern(samples.with_linen(70, 90))
   expect not tab.is_visible(css(".other-width"))
   (control, choice) = each(("Smallest piece you'll sew", "1¼ in"), ("Length", "74 in"))
   tab.type(control, choice)
@@ -341,8 +325,7 @@ fn expect_nothing_cut_off(tab: BrowserTab) {
     expect (width, tab.overflows_horizontally(css(wordy))) == (width, false)
   }
 
-  tab.resize(703, 1000)
-  tab.set_printing(true)
+  put_on_paper(tab)
   expect not tab.overflows_horizontally(css(wordy))
 }
 
@@ -353,7 +336,7 @@ test "no size, name or note is cut off at any width, on either ruler and with th
     (samples.nine_squares(), Sizing { ..samples.with_linen(58, 108), fabric_width: 864 }),
     (samples.twenty_four_squares(), samples.with_linen(100, 108)),
   )
-  tab = bred.pattern_of(Quilt(shown), measure.converted(chosen, Ruler.all[each(0, 1)]))
+  tab = pattern_of(Quilt(shown), measure.converted(chosen, Ruler.all[each(0, 1)]))
   tab.click("Fabrics")
   tab.type("Name of fabric 2", "W".repeat(24))
   tab.type("Name of fabric 4", "Grandmother's wool shawl")
@@ -365,7 +348,7 @@ test "no size, name or note is cut off at any width, on either ruler and with th
 test "the warning's longest offer isn't cut off at any width" {
   set_time_limit(240s)
   coarse = measure.converted(Sizing { ..samples.exactly(70, 90), smallest: 20 }, :centimeters)
-  tab = bred.first_pattern(coarse)
+  tab = first_pattern(coarse)
   expect tab.texts(css(".too-fine button")) == ["Make it 225 by 230 cm, with 137 cm fabric"]
   expect_nothing_cut_off(tab)
 }

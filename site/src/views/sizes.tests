@@ -3,8 +3,8 @@ import ../rules/breeding { Wishes }
 import ../rules/quilt { Quilt }
 import ../rules/samples
 import ../rules/sizing { Sizing, lap_quilt }
-import ./bred
 import ./reading
+import ./visits { choose_size, pattern_of }
 
 with test_tabs
 
@@ -46,7 +46,7 @@ test "when nothing can be sewn, the page says what to change" {
 
 test "a quilt that can only be measured in centimeters says so" {
   largest = Sizing { ..lap_quilt, ruler: :centimeters, longest: 2750, smallest: 10, allowance: 6 }
-  tab = bred.pattern_of(Quilt(samples.metric_only()), largest)
+  tab = pattern_of(Quilt(samples.metric_only()), largest)
   expect tab.is_enabled("Print")
   tab.type("Units", "Inches")
   expect tab.texts(css(".too-fine p"))[1]
@@ -70,7 +70,7 @@ test "an exact quilt that can't be sewn has no pattern until the warning's offer
       "2½ in",
     ),
   )
-  tab = bred.pattern_of(Quilt(samples.nine_squares()), chosen)
+  tab = pattern_of(Quilt(samples.nine_squares()), chosen)
   expect tab.is_disabled("Print") and not tab.is_visible(css(".cutting-list"))
   expect tab.texts(css(".pattern .count")) == ["9 squares"]
     and tab.count(css(".too-fine button")) == 1
@@ -80,21 +80,12 @@ test "an exact quilt that can't be sewn has no pattern until the warning's offer
     and tab.has_text(css(".unit"), "each unit is {unit}.")
 }
 
-// A layout of 17 by 26 units, whose 4-inch pieces only leave room for borders in a few sizes.
+// Its 4-inch pieces only leave room for borders in a few sizes.
 fn open_tight_fit(width: Str, length: Str, cloth: Str) -> BrowserTab {
-  tab = open_tab("/")
-  tab.click("Exact size")
-  choose_size(tab, "36 in", "52 in", "108 in")
-  tab.click("Choose offspring 2")
-  choose_size(tab, width, length, cloth)
-  tab.type("Smallest piece you'll sew", "4 in")
-  tab
-}
-
-fn choose_size(tab: BrowserTab, width: Str, length: Str, cloth: Str) {
-  tab.type("Width", width)
-  tab.type("Length", length)
+  tab = pattern_of(Quilt(samples.tight_fit()), Sizing { ..samples.exactly(70, 90), smallest: 32 })
+  choose_size(tab, width, length)
   tab.type("Fabric width", cloth)
+  tab
 }
 
 test "the warning offers the nearest size that works, if no larger one does" {
@@ -108,7 +99,6 @@ test "the warning offers the nearest size that works, if no larger one does" {
   tab = open_tight_fit(width, length, cloth)
   expect tab.texts(css(".too-fine > *"))[1..] == [offered]
   tab.click(offered)
-  tab.click("Pattern")
   expect not tab.is_visible(css(".too-fine"))
   expect tab.has_text(css(".unit"), "17 by 26 units, and each unit is 4 in.")
   expect tab.value("Smallest piece you'll sew") == "32" and tab.value("Seam allowance") == "2"
@@ -118,10 +108,12 @@ test "in centimeters too, the warning can offer a wider and shorter quilt" {
   set_time_limit(120s)
   tab = open_tab("/")
   tab.click("Exact size")
-  choose_size(tab, "36 in", "52 in", "108 in")
+  choose_size(tab, "36 in", "52 in")
+  tab.type("Fabric width", "108 in")
   tab.click("Choose offspring 2")
   tab.type("Units", "Centimeters")
-  choose_size(tab, "180 cm", "270 cm", "102 cm")
+  choose_size(tab, "180 cm", "270 cm")
+  tab.type("Fabric width", "102 cm")
   tab.type("Smallest piece you'll sew", "10 cm")
   tab.click("Make it 190 by 260 cm, with 274 cm fabric")
   tab.click("Pattern")
