@@ -1,6 +1,7 @@
 import random
 import test_tabs { BrowserTab, css, open_tab }
 import ./reading { is_near, patches }
+import ./visits { choose_size }
 
 with test_tabs
 
@@ -208,8 +209,7 @@ test "a first visit has the same six offspring every time, and others for an exa
 test "with no offspring, wider fabric is only suggested for an exact size" {
   tab = open_tab("/")
   tab.click("Exact size")
-  tab.type("Width", "16 in")
-  tab.type("Length", "16 in")
+  choose_size(tab, "16 in", "16 in")
   tab.type("Smallest piece you'll sew", "6 in")
   opening = "None of the offspring could be sewn. Try a larger quilt"
   expect tab.texts(css(".panel .empty")) == ["{opening} or wider fabric, or allow smaller pieces."]

@@ -5,9 +5,31 @@ import ../rules/sizing { Sizing, lap_quilt }
 import ../rules/tape { marks_in }
 import ./bred { Bred }
 import ./reading { is_near, rect_at }
-import ./visits { first_pattern, paper_width, pattern_of, put_on_paper }
+import ./visits { first_pattern, open_pattern, paper_width, pattern_of, put_on_paper }
 
 with test_tabs
+
+test "the plan labels each piece, and draws its cut edge an allowance outside its seams" {
+  tab = open_pattern()
+  expect tab.texts(css(".scale-plan text"))[..9]
+    == ["A", "cut 36½", "#1", "B", "cut 30½", "#2", "G", "cut 14½", "#3"]
+  seams = List.filled_by(9, at => rect_at(tab, ".scale-plan .seam:nth-of-type({at + 1})"))
+  expect reading.fill_a_rectangle(seams) and seams[2].fill == "url(#pale-2)"
+  expect tab.attribute(css("#pale-2 rect"), "fill") == "#f4e0bdff"
+
+  inch = 1000.0 / 66.0
+  edge = rect_at(tab, ".scale-plan .cut-edge:nth-of-type(2)")
+  expect is_near(edge.left, 35.75 * inch) and is_near(edge.width, 30.5 * inch)
+}
+
+test "the corner shows the seam allowance in millimeters, on either ruler" {
+  tab = open_pattern()
+  expect tab.has_text(css(".corner"), "a seam allowance of ¼ in on")
+  expect tab.attribute(css(".corner .seam"), "d") == "M44 6.35H6.35V24"
+  tab.type("Units", "Centimeters")
+  tab.type("Seam allowance", "0.7 cm")
+  expect tab.attribute(css(".corner .seam"), "d") == "M44 7H7V24"
+}
 
 test "a bred quilt's plan has each piece in its place, with its own label and cut edge" {
   set_time_limit(240s)
@@ -37,6 +59,10 @@ test "a bred quilt's plan has each piece in its place, with its own label and cu
         == piece.cut
     }
   }
+
+  (said, inset) = if is_metric { ("0.7 cm", "7") } else { ("⅜ in", "9.525") }
+  expect marks_in(said) == allowance and tab.has_text(css(".corner"), "allowance of {said} on")
+  expect tab.attribute(css(".corner .seam"), "d") == "M44 {inset}H{inset}V24"
 }
 
 test "a tall quilt and its corner print at the scales that they state, on both rulers" {

@@ -1,4 +1,5 @@
-// Reads drawings back from the page, and damages what it saves, for the page tests to share.
+// Reads drawings and lists back from the page, and damages what it saves, for the page tests to
+// share.
 import test_tabs { BrowserTab, css }
 import ../rules/tape { digits }
 
@@ -94,4 +95,19 @@ pub fn damage(tab: BrowserTab, key: Str, part: Str, replacement: Str) -> Text {
   tab.store(:local, key, damaged)
   tab.reload()
   damaged
+}
+
+// One column of the squares' cutting list, counted from 1.
+pub fn cells(tab: BrowserTab, column: Int) -> List<Text> {
+  tab.texts(css(".cutting-list tbody td:nth-child({column})"))
+}
+
+pub fn border_cells(tab: BrowserTab, column: Int) -> List<Text> {
+  tab.texts(css(".border-list tbody td:nth-child({column})"))
+}
+
+// The values in one of the borders' columns, each with how many parts have it.
+pub fn tally(tab: BrowserTab, column: Int) -> Text {
+  sizes = border_cells(tab, column)
+  Set.of(sizes).keys().map(size => "{sizes.count(it => it == size)} of {size}").join(", ")
 }

@@ -2,9 +2,26 @@ import test_tabs { css }
 import ../rules/samples { exactly, with_linen }
 import ../rules/sizing { Sizing }
 import ./bred { Bred, Wanted }
-import ./visits { first_pattern }
+import ./visits { first_pattern, open_pattern }
 
 with test_tabs
+
+test "the sewing order unwinds both of the first quilt's spirals" {
+  tab = open_pattern()
+  expect tab.texts(css(".steps li")) == [
+    "Sew G to I from the right, and stop halfway along I.",
+    "Sew G+I to F.",
+    "Sew I+F to E.",
+    "Sew D to I+E.",
+    "Sew B to G+F.",
+    "Sew H to D from the left, and stop halfway along H.",
+    "Sew C to H+D.",
+    "Sew A to C+H.",
+    "Sew A+H to B+G.",
+    "Finish sewing H+G to D+I.",
+  ]
+  expect tab.count(css(".steps .partial")) == 2
+}
 
 // How much of their edges the two share, if `one` is just above `other` or just to its left.
 fn shared_length(one: Wanted, other: Wanted) -> Int {

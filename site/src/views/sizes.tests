@@ -1,10 +1,12 @@
 import test_tabs { BrowserTab, css, open_tab }
 import ../rules/breeding { Wishes }
+import ../rules/measure
 import ../rules/quilt { Quilt }
 import ../rules/samples
 import ../rules/sizing { Sizing, lap_quilt }
 import ./reading
-import ./visits { choose_size, pattern_of }
+import ./visits { choose_size, first_pattern, pattern_of }
+import ./widths { expect_nothing_cut_off }
 
 with test_tabs
 
@@ -302,4 +304,12 @@ test "an exact size from before there was an inner border opens as it was, with 
   expect tab.texts(css(".bolts small")) == ["41⅜ in for squares, and 130¾ in for borders."]
   expect tab.texts(css(".bolts p")).has("Midnight #2 4⅞ yd")
   expect tab.texts(css(".bolts p")).has("Linen #4 ⅝ yd")
+}
+
+test "the warning's longest offer isn't cut off at any width" {
+  set_time_limit(240s)
+  coarse = measure.converted(Sizing { ..samples.exactly(70, 90), smallest: 20 }, :centimeters)
+  tab = first_pattern(coarse)
+  expect tab.texts(css(".too-fine button")) == ["Make it 225 by 230 cm, with 137 cm fabric"]
+  expect_nothing_cut_off(tab)
 }
