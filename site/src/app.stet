@@ -12,8 +12,8 @@ import ./views/picture { SideLabels }
 import ./views/prints { Prints }
 import ./views/sheet { PrintPanel, Sheet }
 import ./views/shelf { Shelf }
-import ./views/sizes { TooFineWarning }
 import ./views/stage { Stage }
+import ./views/warning { TooFineWarning }
 import ./views/wiring { CircuitPanel, Wiring }
 
 table Room | label: Str {

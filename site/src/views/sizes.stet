@@ -1,10 +1,7 @@
-// The controls for a quilt's size, and the warning when it's too small to sew.
+// The controls for a quilt's size.
 import ../rules/fabric
 import ../rules/measure { Measure }
-import ../rules/remedy { remedy }
 import ../rules/ruler { Ruler }
-import ../rules/sizing { Sizing }
-import ../state/bench
 import ../state/preferences
 import ../state/stash
 
@@ -72,43 +69,4 @@ view LengthControl(length: Measure, ...label) {
       }
     </select>
   </label>
-}
-
-// Offspring can always be sewn, but the sizes may have changed since this one was picked.
-pub view TooFineWarning() {
-  live sizes = preferences.sizes
-
-  if not @sizes.can_sew(bench.layout.tiling) {
-    <div class="too-fine" role="alert">
-      <p>
-        "At this size, a piece of your quilt would be under {@sizes.ruler.length(@sizes.smallest)}, or too fine for the ruler."
-      </p>
-      match remedy(@sizes, bench.layout.tiling) {
-        :longer(length) => {
-          <button on.click={preferences.set_length(:longest, length)}>
-            "Allow {@sizes.ruler.length(length)}"
-          </button>
-        }
-        :resized(other) => {
-          <button on.click={preferences.use_sizes(other)}>{offer(@sizes, other)}</button>
-        }
-        :smaller_pieces => {
-          <p>"No size here is large enough. Allow smaller pieces, or pick another layout."</p>
-        }
-        :centimeters => {
-          <p>"No size in inches will do. Switch to centimeters, or pick another layout."</p>
-        }
-        :another_layout => <p>"No size here will do. Pick another layout."</p>
-      }
-    </div>
-  }
-}
-
-// Names just what would change.
-fn offer(now: Sizing, other: Sizing) -> Text {
-  size = "{now.ruler.number(other.width)} by {now.ruler.length(other.length)}"
-  cloth = "{now.ruler.length(other.fabric_width)} fabric"
-  if other.fabric_width == now.fabric_width { return "Make it {size}" }
-  if other.width == now.width and other.length == now.length { return "Use {cloth}" }
-  "Make it {size}, with {cloth}"
 }
