@@ -4,9 +4,10 @@ import ../rules/cutting { Piece }
 import ../rules/fabric { Stash }
 import ../rules/sizing { Sizing }
 import ../rules/yardage { Yardage, yardages }
-import ./frame { Band, BandRect, Frame, PatchRect }
+import ./frame { MarkFrame }
 import ./lettering { Leaders }
 import ./runs { RunLabel }
+import ./shapes { Band, BandRect, PatchRect }
 
 const least_letter = 30.0
 
@@ -39,15 +40,8 @@ pub view Bolts(pieces: [Piece], parts: [Part], stash: Stash, sizing: Sizing) {
 }
 
 view Bolt(needed: Yardage, sizing: Sizing) {
-  live zoom = 600.0 / F64(needed.width)
-  live frame = Frame {
-    left: 0.0,
-    top: 0.0,
-    width: 600.0,
-    height: F64(needed.length) * @zoom,
-    zoom: @zoom,
-  }
-
+  live frame = MarkFrame.of_fabric(needed.width, needed.length)
+  live cloth = @frame.outline
   live names = needed.cuts.map(cut => cut.piece.letter) + needed.strips.map(it => it.part.name())
   live patches = needed.cuts.map(cut => @frame.patch(cut.place))
   live bands = needed.strips.map(it => @frame.band(Area {
@@ -62,29 +56,29 @@ view Bolt(needed: Yardage, sizing: Sizing) {
   // A square's letter keeps off the strips. It may stand above the cloth instead, since a line from
   // below would cross them.
   live headroom = if @bands.is_empty() { 0.0 } else { 2.0 * least_letter }
-  live with_headroom = Frame { ..@frame, top: -@headroom, height: @frame.height + @headroom }
-  live rows = @bands.map(band => Band { ..band, width: @frame.width })
+  live with_headroom = Band { ..@cloth, top: -@headroom, height: @cloth.height + @headroom }
+  live rows = @bands.map(band => Band { ..band, width: @cloth.width })
   live sides = @patches.map(it => (it.side * 0.6).clamp(least_letter, 52.0))
   live labels = lettering.places(@patches, @rows, @with_headroom, @sides)
 
   live top = min(0.0, @labels.map(it => it.top).min() else 0.0)
-  live bottom = max(lettering.height(@frame, @labels), runs.depth(@thin_runs))
+  live bottom = max(lettering.height(@cloth, @labels), runs.depth(@thin_runs))
 
   <svg
-    viewBox="0 {@top} {@frame.width + runs.margin(@thin_runs)} {@bottom - @top}"
+    viewBox="0 {@top} {@cloth.width + runs.margin(@thin_runs)} {@bottom - @top}"
     role="img"
     aria-label="Where to cut {@names.join(", ")}"
   >
-    <rect class="spare" width={@frame.width} height={@frame.height}/>
+    <rect class="spare" width={@cloth.width} height={@cloth.height}/>
     for at, band in @bands key at {
       <BandRect class="cut-edge part" band={band} fill="url(#pale-{needed.slot})"/>
-      <BandRect class="seam part" band={band.inset(F64(sizing.allowance) * @zoom)}/>
+      <BandRect class="seam part" band={band.inset(@frame.length(sizing.allowance))}/>
     }
     for at, cut in needed.cuts key cut.piece.letter {
       (patch, label) = (@patches[at], @labels[at])
       <g>
         <PatchRect class="cut-edge" patch={patch} fill="url(#pale-{needed.slot})"/>
-        <PatchRect class="seam" patch={patch.inset(F64(sizing.allowance) * @zoom)}/>
+        <PatchRect class="seam" patch={patch.inset(@frame.length(sizing.allowance))}/>
         <text x={label.center_x()} y={label.center_y()} font-size={label.side}>
           {cut.piece.letter}
         </text>
@@ -102,7 +96,7 @@ view Bolt(needed: Yardage, sizing: Sizing) {
         {name}
       </text>
     }
-    for at, run in @thin_runs key at { <RunLabel run={run} edge={@frame.width}/> }
+    for at, run in @thin_runs key at { <RunLabel run={run} edge={@cloth.width}/> }
     <Leaders pieces={@patches} labels={@labels}/>
   </svg>
 }

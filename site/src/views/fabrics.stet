@@ -5,8 +5,9 @@ import ../rules/square { largest_first }
 import ../state/bench
 import ../state/preferences
 import ../state/stash
-import ./frame { Frame, PatchRect }
+import ./frame { UnitFrame }
 import ./prints { Swatch }
+import ./shapes { PatchRect }
 
 pub view FabricPanel() {
   <header>
@@ -31,14 +32,14 @@ pub view FabricPanel() {
 
 // Drawn over the quilt, to catch presses on its squares.
 pub view PaintTargets() {
-  live frame = Frame(bench.layout.tiling, preferences.sizes)
+  live squares_frame = UnitFrame.of_squares(bench.layout.tiling, preferences.sizes)
 
   <g class="targets">
     for at, square in bench.layout.tiling.squares key at {
       <PatchRect
         class="target"
         role="presentation"
-        patch={@frame.patch(square)}
+        patch={@squares_frame.patch(square)}
         on.click={bench.paint(at, stash.brush)}
       />
     }

@@ -1,5 +1,5 @@
 // Finds room on a diagram for each piece's label.
-import ./frame { Band, Frame, Patch }
+import ./shapes { Band, Patch }
 
 // These all slant, so that a line can't be taken for a seam.
 const directions = [(1.0, -1.0), (-1.0, -1.0), (1.0, 1.0), (-1.0, 1.0)]
@@ -11,7 +11,7 @@ pub fn name_size(name: Str) -> F64 {
 
 // `sides` says how large each piece's label is. One that doesn't fit in its piece goes beside it,
 // and keeps off the `bands`.
-pub fn places(pieces: [Patch], bands: [Band], frame: Frame, sides: [F64]) -> List<Patch> {
+pub fn places(pieces: [Patch], bands: [Band], outline: Band, sides: [F64]) -> List<Patch> {
   var labels = List.filled_by(pieces.size, at => pieces[at].resized(sides[at]))
   var taken = List<Patch>(), specks = List<Patch>()
   for at, piece in pieces {
@@ -21,7 +21,7 @@ pub fn places(pieces: [Patch], bands: [Band], frame: Frame, sides: [F64]) -> Lis
 
   for at, piece in pieces {
     if labels[at].side <= piece.side { continue }
-    labels[at] = free_place(labels[at], frame, taken, specks, bands)
+    labels[at] = free_place(labels[at], outline, taken, specks, bands)
     taken.push(labels[at])
   }
 
@@ -30,13 +30,22 @@ pub fn places(pieces: [Patch], bands: [Band], frame: Frame, sides: [F64]) -> Lis
 
 // Of the nearest free places, this is the one furthest from the specks, which are the pieces
 // that are too small for their labels. That keeps its line off them. There's always room below the
-// frame.
-fn free_place(label: Patch, frame: Frame, taken: [Patch], specks: [Patch], bands: [Band]) -> Patch {
+// outline.
+fn free_place(
+  label: Patch,
+  outline: Band,
+  taken: [Patch],
+  specks: [Patch],
+  bands: [Band],
+) -> Patch {
   var distance = 1.5 * label.side
   loop {
     around = directions.map(((x, y)) => Patch {
-      left: max(frame.left, min(label.left + x * distance, frame.left + frame.width - label.side)),
-      top: max(frame.top, label.top + y * distance),
+      left: max(
+        outline.left,
+        min(label.left + x * distance, outline.left + outline.width - label.side),
+      ),
+      top: max(outline.top, label.top + y * distance),
       side: label.side,
     })
 
@@ -48,10 +57,10 @@ fn free_place(label: Patch, frame: Frame, taken: [Patch], specks: [Patch], bands
   }
 }
 
-// The frame's height, with any labels that had to go below it.
-pub fn height(frame: Frame, labels: [Patch]) -> F64 {
-  var needed = frame.height
-  for label in labels { needed = max(needed, label.top + label.side - frame.top) }
+// The outline's height, with any labels that had to go below it.
+pub fn height(outline: Band, labels: [Patch]) -> F64 {
+  var needed = outline.height
+  for label in labels { needed = max(needed, label.top + label.side - outline.top) }
   needed
 }
 

@@ -4,31 +4,28 @@ import ../rules/fabric { Stash }
 import ../rules/quilt { Quilt }
 import ../rules/sizing { Sizing }
 import ../rules/tiling { Tiling }
-import ./frame { BandRect, Frame, PatchRect }
+import ./frame { MarkFrame, UnitFrame, quilt_span }
 import ./prints
+import ./shapes { BandRect, PatchRect }
 
+// How wide the binding is drawn, and the room that's left for it around the quilt.
 const binding = 11.0
+const margin = 14.0
+const full_span = quilt_span + 2.0 * margin
 
 // The children are drawn over the quilt.
 pub view Picture(quilt: Quilt, sizing: Sizing, children: view(), ...svg) {
-  live frame = Frame(quilt.layout.tiling, sizing)
-  live whole = Frame.whole(quilt.layout.tiling, sizing)
+  live squares_frame = UnitFrame.of_squares(quilt.layout.tiling, sizing)
+  live quilt_frame = MarkFrame.of_quilt(quilt.layout.tiling, sizing)
 
-  <svg class="picture" viewBox="-14 -14 1028 1028" ...>
-    <rect
-      class="binding"
-      x={@whole.left - binding}
-      y={@whole.top - binding}
-      width={@whole.width + 2.0 * binding}
-      height={@whole.height + 2.0 * binding}
-      rx="8"
-    />
+  <svg class="picture" viewBox="{-margin} {-margin} {full_span} {full_span}" ...>
+    <BandRect class="binding" band={@quilt_frame.outline.inset(-binding)} rx="8"/>
     for part in border.parts(quilt.layout.tiling, sizing) key part.name() {
-      <BandRect class="part" band={@whole.band(part.place)} fill="url(#fabric-{part.slot})"/>
+      <BandRect class="part" band={@quilt_frame.band(part.place)} fill="url(#fabric-{part.slot})"/>
     }
     // A square is known by its wire, so it glides to its new place when the network changes.
     for at, square in quilt.layout.tiling.squares key quilt.layout.network.wires[at].id {
-      patch = @frame.patch(square)
+      patch = @squares_frame.patch(square)
       <g>
         <PatchRect class="cloth" patch={patch} fill="url(#fabric-{quilt.slots[at]})"/>
         <PatchRect class="puff" patch={patch} fill="url(#puff)"/>
@@ -41,11 +38,11 @@ pub view Picture(quilt: Quilt, sizing: Sizing, children: view(), ...svg) {
 
 // Writes each square's side on it, as a whole number.
 pub view SideLabels(quilt: Quilt, stash: Stash, sizing: Sizing) {
-  live frame = Frame(quilt.layout.tiling, sizing)
+  live squares_frame = UnitFrame.of_squares(quilt.layout.tiling, sizing)
 
   <g class="sides" aria-hidden="true">
     for at, square in quilt.layout.tiling.squares key at {
-      patch = @frame.patch(square)
+      patch = @squares_frame.patch(square)
       color = stash[quilt.slots[at]].color
       digits = F64("{square.side}".size)
       <text

@@ -4,36 +4,37 @@ import ../rules/cutting { Piece }
 import ../rules/paper
 import ../rules/sizing { Sizing }
 import ../rules/tiling { Tiling }
-import ./frame { BandRect, Frame, Patch, PatchRect }
+import ./frame { MarkFrame, UnitFrame, quilt_span }
 import ./lettering { Leaders }
+import ./shapes { BandRect, Patch, PatchRect }
 
 // A label this large has room for the cut size and the fabric's number.
 const full_label = 100.0
 
 pub view ScalePlan(tiling: Tiling, pieces: [Piece], parts: [Part], sizing: Sizing) {
-  live frame = Frame.whole(tiling, sizing)
-  live squares = Frame(tiling, sizing)
+  live quilt_frame = MarkFrame.of_quilt(tiling, sizing)
+  live squares_frame = UnitFrame.of_squares(tiling, sizing)
   live on_paper = paper.plan_size(tiling, sizing)
-  live patches = pieces.map(piece => @squares.patch(piece.square))
-  live bands = parts.map(part => @frame.band(part.place))
+  live patches = pieces.map(piece => @squares_frame.patch(piece.square))
+  live bands = parts.map(part => @quilt_frame.band(part.place))
 
   // An inner part is labeled near its start, away from the label of the outer one beside it.
   live spots =
-    parts.map(it => @frame.band(it.place).spot(if it.ring == :inner { 0.15 } else { 0.5 }))
+    parts.map(it => @quilt_frame.band(it.place).spot(if it.ring == :inner { 0.15 } else { 0.5 }))
   live sides = @patches.map(label_side) + @spots.map(name_side)
   live thin = @bands.filter(band => name_side(band.spot()) > band.spot().side)
-  live labels = lettering.places(@patches + @spots, @thin, @frame, @sides)
+  live labels = lettering.places(@patches + @spots, @thin, @quilt_frame.outline, @sides)
 
-  // The frame is 1000 units wide, and the drawing goes 20 past the cut edges on each side.
-  live allowance = F64(sizing.allowance) * @frame.zoom
+  // The drawing goes a little past the cut edges on each side.
+  live allowance = @quilt_frame.length(sizing.allowance)
   live margin = @allowance + 20.0
-  live width = 1000.0 + 2.0 * @margin
-  live height = lettering.height(@frame, @labels) + 2.0 * @margin
-  live printed_mm = F64(@on_paper.microns) / 1000.0 * @width / 1000.0
+  live width = quilt_span + 2.0 * @margin
+  live height = lettering.height(@quilt_frame.outline, @labels) + 2.0 * @margin
+  live printed_mm = F64(@on_paper.microns) / 1000.0 * @width / quilt_span
 
   <figure class="scale-plan">
     <svg
-      viewBox="{-@margin} {@frame.top - @margin} {@width} {@height}"
+      viewBox="{-@margin} {@quilt_frame.outline.top - @margin} {@width} {@height}"
       width="{@printed_mm.to_fixed(2)}mm"
       role="img"
       aria-label="The plan"

@@ -1,7 +1,7 @@
 // Names the strips on a fabric that are too thin to hold a name. Each run of neighbors has one
 // bracket and one label, beside the cloth, so that nothing is drawn over another strip.
 import ../rules/border { Part }
-import ./frame { Band }
+import ./shapes { Band }
 
 const font_size = 42.0
 const line_height = 48.0

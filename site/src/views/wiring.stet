@@ -2,26 +2,28 @@
 import ../rules/junction { Junction, junctions }
 import ../state/bench
 import ../state/preferences
-import ./frame { Frame }
+import ./frame { UnitFrame }
+import ./shapes { BandRect }
 
 live found = junctions(bench.layout)
 
 // Drawn over the quilt: a bar along each junction, and a wire down each square.
 pub view Wiring() {
   live tiling = bench.layout.tiling
-  live frame = Frame(@tiling, preferences.sizes)
+  live squares_frame = UnitFrame.of_squares(@tiling, preferences.sizes)
 
   <g class="wiring" aria-hidden="true">
-    <rect class="dusk" x={@frame.left} y={@frame.top} width={@frame.width} height={@frame.height}/>
+    <BandRect class="dusk" band={@squares_frame.outline}/>
     for at, square in @tiling.squares key at {
-      patch = @frame.patch(square)
+      patch = @squares_frame.patch(square)
       down = "M{patch.center_x()} {patch.top}v{patch.side}"
       thickness = 3.0 + patch.side / 36.0
       <path class="wire" d={down} stroke-width={thickness}/>
       <path class="current" d={down} stroke-width={thickness * 0.6}/>
     }
     for at, it in @found key at {
-      (left, right, y) = (@frame.x(it.left), @frame.x(it.right), @frame.y(it.depth))
+      (left, right) = (@squares_frame.x(it.left), @squares_frame.x(it.right))
+      y = @squares_frame.y(it.depth)
       <line
         class="bar"
         x1={left + 5.0}
