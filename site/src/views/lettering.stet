@@ -4,9 +4,13 @@ import ./shapes { Band, Patch }
 // These all slant, so that a line can't be taken for a seam.
 const directions = [(1.0, -1.0), (-1.0, -1.0), (1.0, 1.0), (-1.0, 1.0)]
 
-// A part's name has two or three characters, so its font is this much of its label's side.
-pub fn name_size(name: Str) -> F64 {
-  if name.size == 2 { 0.75 } else { 0.65 }
+// A square's letter fills its label. A part's name is longer, so it needs a smaller font.
+pub fn font_size(name: Str, label: Patch) -> F64 { label.side * font_share(name.size) }
+
+table font_share(characters: Int) -> F64 {
+  1    => 1.0
+  2    => 0.75
+  else => 0.65
 }
 
 // `sides` says how large each piece's label is. One that doesn't fit in its piece goes beside it,

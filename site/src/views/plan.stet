@@ -9,7 +9,7 @@ import ./lettering { Leaders }
 import ./shapes { BandRect, Patch, PatchRect }
 
 // A label this large has room for the cut size and the fabric's number.
-const full_label = 100.0
+const full_label_side = 100.0
 
 pub view ScalePlan(tiling: Tiling, pieces: [Piece], parts: [Part], sizing: Sizing) {
   live quilt_frame = MarkFrame.of_quilt(tiling, sizing)
@@ -21,8 +21,8 @@ pub view ScalePlan(tiling: Tiling, pieces: [Piece], parts: [Part], sizing: Sizin
   // An inner part is labeled near its start, away from the label of the outer one beside it.
   live spots =
     parts.map(it => @quilt_frame.band(it.place).spot(if it.ring == :inner { 0.15 } else { 0.5 }))
-  live sides = @patches.map(label_side) + @spots.map(name_side)
-  live thin = @bands.filter(band => name_side(band.spot()) > band.spot().side)
+  live sides = @patches.map(square_label_side) + @spots.map(part_label_side)
+  live thin = @bands.filter(band => part_label_side(band.spot()) > band.spot().side)
   live labels = lettering.places(@patches + @spots, @thin, @quilt_frame.outline, @sides)
 
   // The drawing goes a little past the cut edges on each side.
@@ -67,35 +67,42 @@ pub view ScalePlan(tiling: Tiling, pieces: [Piece], parts: [Part], sizing: Sizin
   </figure>
 }
 
-fn label_side(piece: Patch) -> F64 {
-  if piece.side >= full_label { full_label } else { (piece.side * 0.55).clamp(15.0, 34.0) }
+fn square_label_side(square: Patch) -> F64 {
+  if square.side >= full_label_side {
+    full_label_side
+  } else {
+    (square.side * 0.55).clamp(15.0, 34.0)
+  }
 }
 
-fn name_side(spot: Patch) -> F64 {
-  if spot.side >= full_label { full_label } else { (spot.side * 0.9).clamp(22.0, 45.0) }
+// `spot` is the square of the part that its label is centered on.
+fn part_label_side(spot: Patch) -> F64 {
+  if spot.side >= full_label_side { full_label_side } else { (spot.side * 0.9).clamp(22.0, 45.0) }
 }
 
 view PieceLabel(piece: Piece, patch: Patch, sizing: Sizing) {
   <g class="label" transform="translate({patch.center_x()} {patch.center_y()})">
-    if patch.side >= full_label {
+    if patch.side >= full_label_side {
       <text y="-22" font-size="38" font-weight="700">{piece.letter}</text>
       <text y="10" font-size="22">"cut {sizing.ruler.number(piece.cut)}"</text>
       <text y="32" font-size="16">"#{piece.slot + 1}"</text>
     } else {
-      <text font-size={patch.side} font-weight="700">{piece.letter}</text>
+      <text font-size={lettering.font_size(piece.letter, patch)} font-weight="700">
+        {piece.letter}
+      </text>
     }
   </g>
 }
 
 view PartLabel(part: Part, patch: Patch, sizing: Sizing) {
   <g class="label part" transform="translate({patch.center_x()} {patch.center_y()})">
-    if patch.side >= full_label {
+    if patch.side >= full_label_side {
       <text y="-31" font-size="32" font-weight="700">{part.name()}</text>
       <text y="-2" font-size="20">"cut {sizing.ruler.number(part.cut_width)}"</text>
       <text y="19" font-size="20">"× {sizing.ruler.number(part.cut_length)}"</text>
       <text y="40" font-size="16">"#{part.slot + 1}"</text>
     } else {
-      <text font-size={patch.side * lettering.name_size(part.name())} font-weight="700">
+      <text font-size={lettering.font_size(part.name(), patch)} font-weight="700">
         {part.name()}
       </text>
     }

@@ -3,6 +3,9 @@
 import ../rules/border { Part }
 import ./shapes { Band }
 
+// A strip's own label is never smaller than this, so a thinner strip can't have one.
+pub const least_label_side = 40.0
+
 const font_size = 42.0
 const line_height = 48.0
 
@@ -13,7 +16,7 @@ const to_label = 46.0
 // The label has a line for each border, from the top down, and starts at `label_top`.
 pub data Run { first: Band, last: Band, lines: List<Text>, label_top: F64 }
 
-pub fn is_thin(strip: Band) -> Bool { min(strip.width, strip.height) < 40.0 }
+pub fn is_thin(strip: Band) -> Bool { min(strip.width, strip.height) < least_label_side }
 
 // `strips` has the place of each part on the cloth.
 pub fn find(parts: [Part], strips: [Band]) -> List<Run> {
