@@ -7,6 +7,10 @@
   --radius: 8px;
   --running-stitch: 2px dashed color-mix(in srgb, var(--primary) 45%, transparent);
   --wall: light-dark(#f6f0e4, #1d1917);
+
+  /* The pattern is on white paper, even in dark mode. */
+  --pattern-ink: #221a17;
+  --cut-edge: #b8432f;
 }
 
 h1, h2, h3 { font-family: var(--font-heading); font-weight: 700; }

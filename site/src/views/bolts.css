@@ -10,8 +10,8 @@ li p { display: flex; align-items: baseline; justify-content: space-between; gap
 b { flex: none; font-size: 1.2em; }
 
 svg { display: block; width: 100%; max-height: 180mm; margin-top: 0.25rem; overflow: visible; }
-text { fill: #221a17; font-weight: 700; text-anchor: middle; dominant-baseline: central; }
+text { fill: var(--pattern-ink); font-weight: 700; text-anchor: middle; dominant-baseline: central; }
 
 .spare { fill: #f5f3f0; stroke: #c9c2ba; stroke-width: 2; }
-.cut-edge { stroke: #b8432f; stroke-width: 1.2; }
-.seam { fill: none; stroke: #221a17; stroke-width: 2.4; }
+.cut-edge { stroke: var(--cut-edge); stroke-width: 1.2; }
+.seam { fill: none; stroke: var(--pattern-ink); stroke-width: 2.4; }

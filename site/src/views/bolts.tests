@@ -17,7 +17,7 @@ test "each fabric's length is enough for its pieces" {
   ]
   expect tab.texts(css(".bolts li:nth-child(3) text")) == ["C", "G"]
 
-  // The diagram has 15 units to an inch.
+  // The diagram draws an inch as 15.
   g = rect_at(tab, ".bolts li:nth-child(3) g:nth-of-type(2) .cut-edge")
   expect g.left == 0.0 and is_near(g.top, 28.5 * 15.0) and is_near(g.width, 14.5 * 15.0)
   expect is_near(rect_at(tab, ".bolts li:nth-child(3) g:nth-of-type(2) .seam").width, 14.0 * 15.0)
@@ -114,10 +114,11 @@ fn expect_enough(quilt: Bred, item: Str, pieces: [Wanted], bolt: Int) {
     tab.texts(css("{item} small")).map(it => it.replace("Needs wide fabric, of at least ", ""))
   expect warned.size == Int(width > bolt) and warned.all(it => marks_in(it[..it.size - 1]) == width)
 
-  // The diagram is 600 units across, whatever the cloth's width.
-  (cloth, mark) = (reading.size_at(tab, "{item} .spare"), 600.0 / F64(width))
+  // The diagram is as wide whatever the cloth's width.
+  (cloth, mark) = (reading.size_at(tab, "{item} .spare"), reading.fabric_span / F64(width))
   spare = F64(marks_in(tab.texts(css("{item} b"))[0])) - (cloth.height / mark).round()
-  expect cloth.width == 600.0 and 0.0 <= spare < if quilt.is_metric { 100.0 } else { 36.0 }
+  expect cloth.width == reading.fabric_span
+    and 0.0 <= spare < if quilt.is_metric { 100.0 } else { 36.0 }
 
   letters = tab.texts(css("{item} text"))
   expect letters.sorted() == pieces.map(it => it.letter).sorted()

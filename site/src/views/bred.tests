@@ -41,9 +41,9 @@ fn open_bred(origin: Origin, is_metric: Bool) -> Bred {
     :largest => visits.take_up(tab, Quilt(samples.twenty_four_squares()))
   }
 
-  // The picture's longer side is 1000, and each square is labeled with its side in units.
+  // Each square is labeled with its side in units.
   drawn = reading.patches(tab, ".stage")
-  units = rounded(F64(digits(tab.texts(css(".sides text"))[0])) * 1000.0 / drawn[0].width)
+  units = rounded(F64(digits(tab.texts(css(".sides text"))[0])) * reading.quilt_span / drawn[0].width)
   (long, allowance) = (marks_in(longest) / units * units, marks_in(seam))
   tab.click("Pattern")
   Bred {
@@ -58,7 +58,7 @@ fn open_bred(origin: Origin, is_metric: Bool) -> Bred {
 fn wanted(patch: Drawn, all: [Drawn], long: Int, allowance: Int) -> Wanted {
   rank = all.count(it => (-it.width, it.top, it.left) < (-patch.width, patch.top, patch.left))
   corner = all.min_by(it => it.left + it.top) else panic("a quilt has squares")
-  zoom = F64(long) / 1000.0
+  zoom = F64(long) / reading.quilt_span
   side = rounded(patch.width * zoom)
   Wanted {
     letter: "{Char(u8(65 + rank))}",

@@ -78,7 +78,6 @@ pub view Leaders(pieces: [Patch], labels: [Patch]) {
       y1={y}
       x2={x.clamp(label.left, label.left + label.side)}
       y2={y.clamp(label.top, label.top + label.side)}
-      stroke="#221a17"
       stroke-width={label.side / 14.0}
     />
   }

@@ -9,10 +9,9 @@ fn child(number: Int) -> Text { ".litter li:nth-child({number})" }
 
 fn captions(tab: BrowserTab) -> List<Text> { tab.texts(css(".stage .caption, .litter .caption")) }
 
-// A picture is 1000 units on a side.
 fn is_centered(edges: [F64]) -> Bool {
   ordered = edges.sorted()
-  is_near(ordered[0] + ordered[ordered.size - 1], 1000.0)
+  is_near(ordered[0] + ordered[ordered.size - 1], reading.quilt_span)
 }
 
 test "each offspring is drawn as a filled rectangle, and its caption is true of the drawing" {

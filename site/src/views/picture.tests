@@ -10,7 +10,7 @@ test "an exact quilt's picture has its borders, and what's drawn over it keeps t
   tab.click("Circuit")
   expect tab.texts(css(".stage .caption > *")) == ["9 squares", "90 × 70 in", "All different"]
 
-  inch = 1000.0 / 90.0
+  inch = reading.quilt_span / 90.0
   corner = (0.0, 10.0 * inch)
   parts = last_rects(tab, ".stage .picture", "part")
   expect parts.all(it => it.fill == "url(#fabric-1)")
@@ -30,7 +30,7 @@ test "an exact quilt's picture has its borders, and what's drawn over it keeps t
 
 test "an inner border is pictured between the squares and the outer one" {
   tab = first_pattern(samples.with_linen(90, 100))
-  inch = 1000.0 / 100.0
+  inch = reading.quilt_span / 100.0
   corner = (0.0, 5.0 * inch)
   parts = last_rects(tab, ".preview .picture", "part")
   expect parts.map(it => it.fill)
@@ -53,7 +53,7 @@ test "each offspring and favorite is pictured at the exact size, with no gap or 
     (width, height) = (bound.width - 2.0 * binding, bound.height - 2.0 * binding)
     expect tab.texts(css("{place} .size"))[0]
       == if width > height { "90 × 70 in" } else { "70 × 90 in" }
-    expect is_near(width * height, 1000.0 * 1000.0 * 70.0 / 90.0)
+    expect is_near(width * height, reading.quilt_span * reading.quilt_span * 70.0 / 90.0)
 
     top = reading.Drawn {
       left: bound.left + binding,

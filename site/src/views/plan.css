@@ -2,11 +2,11 @@ figure { margin: 1rem 0 0; break-inside: avoid; }
 figcaption { margin: 0; color: var(--muted-foreground); }
 svg { display: block; flex: none; overflow: visible; }
 
-.seam { stroke: #221a17; stroke-width: 2.2; }
-.cut-edge { fill: none; stroke: #b8432f; stroke-width: 0.7; }
+.seam { stroke: var(--pattern-ink); stroke-width: 2.2; }
+.cut-edge { fill: none; stroke: var(--cut-edge); stroke-width: 0.7; }
 
 .label {
-  fill: #221a17;
+  fill: var(--pattern-ink);
   stroke: #fffc;
   stroke-width: 3;
   stroke-linejoin: round;

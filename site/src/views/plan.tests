@@ -17,7 +17,7 @@ test "the plan labels each piece, and draws its cut edge an allowance outside it
   expect reading.fill_a_rectangle(seams) and seams[2].fill == "url(#pale-2)"
   expect tab.attribute(css("#pale-2 rect"), "fill") == "#f4e0bdff"
 
-  inch = 1000.0 / 66.0
+  inch = reading.quilt_span / 66.0
   edge = rect_at(tab, ".scale-plan .cut-edge:nth-of-type(2)")
   expect is_near(edge.left, 35.75 * inch) and is_near(edge.width, 30.5 * inch)
 }
@@ -37,7 +37,7 @@ test "a bred quilt's plan has each piece in its place, with its own label and cu
   expect tab.count(css(".scale-plan .seam")) == pieces.size
   seams = List.filled_by(pieces.size, at => rect_at(tab, ".scale-plan .seam:nth-of-type({at + 1})"))
   corner = seams.min_by(it => it.left + it.top) else panic("a quilt has squares")
-  mark = 1000.0 / F64(long)
+  mark = reading.quilt_span / F64(long)
   for at, piece in pieces {
     seam = seams[at]
     expect seam.fill == "url(#pale-{piece.slot})" and is_near(seam.width, F64(piece.side) * mark)
@@ -106,7 +106,7 @@ test "an exact quilt's plan has each part of its borders, with a label and a cut
   expect tab.texts(css(".scale-plan .part text")).join(" ")
     == "L1 cut 10⅜ × 34½ #2 L2 cut 10⅜ × 34½ #2 R1 cut 10½ × 34½ #2 R2 cut 10½ × 34½ #2 T1 T2 T3 B1 B2 B3"
 
-  inch = 1000.0 / 90.0
+  inch = reading.quilt_span / 90.0
   pictured = reading.last_rects(tab, ".preview .picture", "part")
   seams = reading.last_rects(tab, ".scale-plan svg", "seam.part")
   edges = reading.last_rects(tab, ".scale-plan g", "cut-edge.part")
@@ -124,7 +124,7 @@ test "the plan has the inner border's parts too, in their own fabric" {
   tab = first_pattern(samples.with_linen(64, 72))
   expect tab.texts(css(".scale-plan .part text")).join(" ") == "IL1 IL2 IR1 IR2 L1 L2 R1 R2"
 
-  inch = 1000.0 / 72.0
+  inch = reading.quilt_span / 72.0
   seams = reading.last_rects(tab, ".scale-plan svg", "seam.part")
   edges = reading.last_rects(tab, ".scale-plan g", "cut-edge.part")
   expect seams.map(it => it.in_inches((0.0, 4.0 * inch), inch)) == [

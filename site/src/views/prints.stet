@@ -6,7 +6,7 @@ import ../rules/fabric { Fabric, Print, Slot, Stash }
 const white = colors.rgb(255, 252, 245)
 const black = colors.rgb(40, 28, 24)
 
-// Each print is one stroked path on a tile that's 40 units wide. A dot is a stroke with no length.
+// Each print is one stroked path on a tile that's 40 wide. A dot is a stroke with no length.
 table motif(print: Print) -> (Str, F64) {
   :solid   => ("", 0.0)
   :dots    => ("M10 10h0M30 30h0", 8.0)

@@ -7,13 +7,16 @@ import ./visits { open_pattern }
 
 with test_tabs
 
+// This is style.css's --pattern-ink.
+const pattern_ink = colors.rgb(0x22, 0x1a, 0x17)
+
 // How well the sheet's dark ink shows on this shape. Chromium's PDF viewer can ignore the opacity
 // of a patterned fill, so only the pattern's own color counts.
 fn contrast_on(tab: BrowserTab, shape: Str) -> F64 {
   id = rect_at(tab, shape).fill.replace("url(", "").replace(")", "")
   ground =
     colors.parse(tab.attribute(css("{id} rect"), "fill") else "") else panic("it has no color")
-  palette.contrast(ground, colors.rgb(0x22, 0x1a, 0x17))
+  palette.contrast(ground, pattern_ink)
 }
 
 test "the letter on a piece of Midnight can be read on paper" {

@@ -3,6 +3,11 @@
 import test_tabs { BrowserTab, css }
 import ../rules/tape { digits }
 
+// How long a quilt's longer side is drawn, and how wide a fabric is. These are the tests' own, so
+// that a change to the page's doesn't pass unseen.
+pub const quilt_span = 1000.0
+pub const fabric_span = 600.0
+
 pub data Drawn { left: F64, top: F64, width: F64, height: F64, fill: Text }
 
 pub fn number_at(tab: BrowserTab, selector: Str, attribute: Str) -> F64 {

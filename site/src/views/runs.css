@@ -1,2 +1,2 @@
-.bracket, line { fill: none; stroke: #221a17; stroke-width: 3; }
-text { fill: #221a17; font-weight: 700; dominant-baseline: central; }
+.bracket, line { fill: none; stroke: var(--pattern-ink); stroke-width: 3; }
+text { fill: var(--pattern-ink); font-weight: 700; dominant-baseline: central; }

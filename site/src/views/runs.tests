@@ -14,7 +14,7 @@ test "each thin strip is in one run, whose label names just its strips and is cl
   sizing = Sizing { ..drawn, inner_slot: drawn.border_slot }
   parts = border.parts(samples.wandered(samples.nine_squares(), seed, 3).tiling, sizing)
   cloth = yardage.yardages([], parts, sizing.fabric_width).first() else return
-  zoom = 600.0 / F64(cloth.width)
+  zoom = reading.fabric_span / F64(cloth.width)
   strips = cloth.strips.map(it => Band {
     left: 0.0,
     top: F64(it.top) * zoom,

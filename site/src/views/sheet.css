@@ -1,4 +1,4 @@
-.pattern { background: white; color: #221a17; }
+.pattern { background: white; color: var(--pattern-ink); }
 
 .pattern > header {
   display: flex;

@@ -12,10 +12,10 @@ test "no offspring is drawn with a piece under the smallest size" {
   expect tab.count(css(".litter li")) == 6
   expect tab.has_text(css(".discarded"), "with a piece under 5 in")
 
-  // The drawing's 1000 units stand for 66 inches at most.
+  // The drawing's longer side stands for 66 inches at most.
   for number in 1..=6 {
     drawn = reading.patches(tab, ".litter li:nth-child({number})")
-    expect drawn.all(it => it.width * 0.066 >= 5.0)
+    expect drawn.all(it => it.width * 66.0 / reading.quilt_span >= 5.0)
   }
 }
 

@@ -1,0 +1,1 @@
+line { stroke: var(--pattern-ink); }
