@@ -1,65 +1,13 @@
-// The borders that bring an exact quilt out to its size, and the parts that they're joined from.
+// The inner and outer borders that bring an exact quilt out to its size.
 import ./fabric { Slot }
+import ./part { Edge, Part, Ring, divide, has_room_to_join, is_cut_to_fit, slot_for }
+import ./rectangle { Rectangle, are_apart }
 import ./ruler { Ruler }
 import ./sizing { Sizing }
 import ./tiling { Tiling }
 
-// These are in the order that they're sewn on.
-pub table Edge | label: Str {
-  left         | "Left"
-  right        | "Right"
-  top          | "Top"
-  bottom       | "Bottom"
-}
-
-// An inner border goes round the squares, and the outer one goes round that. A quilt that has just
-// one has the outer, so that one's names have no prefix.
-pub table Ring | initial: Str | prefix: Str {
-  inner        | "I"          | "inner "
-  outer        | ""           | ""
-}
-
-// A rectangle on the finished quilt, in marks from its top left corner.
-pub data Area { left: Size, top: Size, width: Size, height: Size }
-
-// Whether the area covers the cell, one mark square, whose top left corner is at (x, y).
-pub spec fn Area.covers(self, x: Int, y: Int) -> Bool {
-  @left <= x < @left + @width and @top <= y < @top + @height
-}
-
-pub fn Area.right(self) -> Int { @left + @width }
-
-pub fn Area.bottom(self) -> Int { @top + @height }
-
-spec fn Area.holds(self, other: Area) -> Bool {
-  @left <= other.left
-    and other.right() <= @right()
-    and @top <= other.top
-    and other.bottom() <= @bottom()
-}
-
-// A border's parts are numbered from 1, from its top or its left. A part's `length` runs along its
-// border, and is cut across the fabric. That and `width` are finished sizes, in marks.
-pub data Part {
-  ring: Ring,
-  edge: Edge,
-  number: Int,
-  slot: Slot,
-  place: Area,
-  width: Size,
-  length: Size,
-  cut_width: Size,
-  cut_length: Size,
-}
-
-// Such as "L1" or "IL1". The number tells it from a square's letter.
-pub fn Part.name(self) -> Text { "{@ring.initial}{@edge.label[..1]}{@number}" }
-
-// Such as "left" or "inner left".
-pub fn Part.border_name(self) -> Text { "{@ring.prefix}{@edge.name}" }
-
 // Where the squares lie. Opposite borders share the rest, and an odd mark goes right or below.
-pub fn middle(tiling: Tiling, sizing: Sizing) -> Area {
+pub fn middle(tiling: Tiling, sizing: Sizing) -> Rectangle {
   spec whole = sizing.extent(tiling)
   claim result.width == tiling.width * sizing.scale(tiling)
   claim result.height == tiling.height * sizing.scale(tiling)
@@ -69,7 +17,7 @@ pub fn middle(tiling: Tiling, sizing: Sizing) -> Area {
   (across, down) = sizing.extent(tiling)
   scale = sizing.scale(tiling)
   (width, height) = (tiling.width * scale, tiling.height * scale)
-  Area { left: (across - width) / 2, top: (down - height) / 2, width, height }
+  Rectangle { left: (across - width) / 2, top: (down - height) / 2, width, height }
 }
 
 // How much of the quilt is border, in square marks.
@@ -127,7 +75,7 @@ pub fn parts(tiling: Tiling, sizing: Sizing) -> List<Part> {
 
   (across, down) = sizing.extent(tiling)
   squares = middle(tiling, sizing)
-  Area { left, top, width, height } = squares
+  Rectangle { left, top, width, height } = squares
   (right, bottom) = (left + width, top + height)
 
   // The quilt is at least as large as one square, and no border is thinner than the smallest piece.
@@ -135,13 +83,13 @@ pub fn parts(tiling: Tiling, sizing: Sizing) -> List<Part> {
   prove (left == 0 and across == right) or left >= sizing.smallest
   prove (top == 0 and down == bottom) or top >= sizing.smallest
 
-  quilt = Area { left: 0, top: 0, width: across, height: down }
+  quilt = Rectangle { left: 0, top: 0, width: across, height: down }
   inner_slot =
     sizing.inner_slot else return surround(:outer, sizing.border_slot, squares, quilt, sizing)
 
   (right_room, bottom_room) = (across - right, down - bottom)
   (before, above) = (inner_width(left, right_room, sizing), inner_width(top, bottom_room, sizing))
-  framed = Area {
+  framed = Rectangle {
     left: left - before,
     top: top - above,
     width: before + width + inner_width(right_room, left, sizing),
@@ -177,15 +125,8 @@ spec fn mirrors(one: Part, other: Part) -> Bool {
     and (one.width - other.width).abs() <= 1
 }
 
-spec fn are_apart(one: Area, other: Area) -> Bool {
-  one.right() < other.left
-    or other.right() < one.left
-    or one.bottom() < other.top
-    or other.bottom() < one.top
-}
-
 // How far it is from `inside` to this edge of a quilt whose size is `whole`.
-spec fn room_at(edge: Edge, inside: Area, whole: (Size, Size)) -> Int {
+spec fn room_at(edge: Edge, inside: Rectangle, whole: (Size, Size)) -> Int {
   match edge {
     :left => inside.left
     :right => whole.0 - inside.right()
@@ -221,7 +162,13 @@ spec fn can_split(room: Int, inner: Int, sizing: Sizing) -> Bool {
 }
 
 // The four borders that bring `inside` out to `outside`. The top and the bottom take the corners.
-fn surround(ring: Ring, slot: Slot, inside: Area, outside: Area, sizing: Sizing) -> List<Part> {
+fn surround(
+  ring: Ring,
+  slot: Slot,
+  inside: Rectangle,
+  outside: Rectangle,
+  sizing: Sizing,
+) -> List<Part> {
   proved require some(slot) == slot_for(ring, sizing) and outside.holds(inside)
   proved require are_alike(inside.left - outside.left, outside.right() - inside.right())
   proved require are_alike(inside.top - outside.top, outside.bottom() - inside.bottom())
@@ -233,10 +180,10 @@ fn surround(ring: Ring, slot: Slot, inside: Area, outside: Area, sizing: Sizing)
     }
   }
 
-  left = Area { ..inside, left: outside.left, width: inside.left - outside.left }
-  right = Area { ..inside, left: inside.right(), width: outside.right() - inside.right() }
-  top = Area { ..outside, height: inside.top - outside.top }
-  bottom = Area { ..outside, top: inside.bottom(), height: outside.bottom() - inside.bottom() }
+  left = Rectangle { ..inside, left: outside.left, width: inside.left - outside.left }
+  right = Rectangle { ..inside, left: inside.right(), width: outside.right() - inside.right() }
+  top = Rectangle { ..outside, height: inside.top - outside.top }
+  bottom = Rectangle { ..outside, top: inside.bottom(), height: outside.bottom() - inside.bottom() }
 
   divide(ring, :left, slot, left, sizing)
     + divide(ring, :right, slot, right, sizing)
@@ -247,122 +194,4 @@ fn surround(ring: Ring, slot: Slot, inside: Area, outside: Area, sizing: Sizing)
 // Two widths differ by a mark at most, and neither is there without the other.
 spec fn are_alike(one: Int, other: Int) -> Bool {
   (one - other).abs() <= 1 and (one == 0) == (other == 0)
-}
-
-// It's cut within its own fabric's width, and once its seams are taken in, it fills its place.
-pub spec fn is_cut_to_fit(part: Part, sizing: Sizing) -> Bool {
-  lies = if part.edge is :left | :right {
-    (part.width, part.length)
-  } else {
-    (part.length, part.width)
-  }
-
-  (part.place.width, part.place.height) == lies
-    and part.cut_width == sizing.allowance + part.width + sizing.allowance
-    and part.cut_length == sizing.allowance + part.length + sizing.allowance
-    and part.cut_length <= sizing.fabric_width
-    and some(part.slot) == slot_for(part.ring, sizing)
-}
-
-spec fn slot_for(ring: Ring, sizing: Sizing) -> Slot? {
-  if ring == :inner { sizing.inner_slot } else { sizing.border_slot }
-}
-
-// Half of the longest strip isn't too small to sew. That's true of all the sizes on offer.
-spec fn has_room_to_join(sizing: Sizing) -> Bool {
-  sizing.fabric_width - 2 * sizing.allowance >= 2 * sizing.smallest
-}
-
-// Divides one border into the fewest parts that fit across the fabric.
-fn divide(ring: Ring, edge: Edge, slot: Slot, whole: Area, sizing: Sizing) -> List<Part> {
-  proved require some(slot) == slot_for(ring, sizing)
-  claim every part in result { is_cut_to_fit(part, sizing) }
-  claim every part in result {
-    part.ring == ring
-      and part.edge == edge
-      and whole.holds(part.place)
-      and part.width == if edge is :left | :right { whole.width } else { whole.height }
-  }
-
-  claim if has_room_to_join(sizing) {
-    every part in result {
-      min(part.width, part.length) >= min(sizing.smallest, min(whole.width, whole.height))
-    }
-  }
-
-  // How it's divided depends only on its length.
-  spec sides = if edge is :left | :right {
-    (whole.width, whole.height)
-  } else {
-    (whole.height, whole.width)
-  }
-
-  spec divided = shares(sides.1, sizing.fabric_width - 2 * sizing.allowance)
-  claim sides.0 == 0 or result.size == divided.size
-  claim every at, part in result { part.number == at + 1 and part.length == divided[at] }
-
-  claim if whole.width == 0 or whole.height == 0 { result.is_empty() }
-  claim every x: Int {
-    every y: Int {
-      result.count(it => it.place.covers(x, y)) == Int(whole.covers(x, y))
-    }
-  }
-
-  is_upright = edge is :left | :right
-  (width, length) = if is_upright {
-    (whole.width, whole.height)
-  } else {
-    (whole.height, whole.width)
-  }
-
-  if width == 0 { return [] }
-
-  seams = 2 * sizing.allowance
-  lengths = shares(length, sizing.fabric_width - seams)
-  var made = List<Part>(), done = 0
-  for at, share in lengths {
-    invariant done == lengths[..at].sum()
-    invariant every x: Int {
-      every y: Int {
-        made.count(it => it.place.covers(x, y)) == Int(
-          whole.covers(x, y) and done > if is_upright { y - whole.top } else { x - whole.left }
-        )
-      }
-    }
-
-    place = if is_upright {
-      Area { ..whole, top: whole.top + done, height: share }
-    } else {
-      Area { ..whole, left: whole.left + done, width: share }
-    }
-
-    made.push(Part {
-      ring,
-      edge,
-      number: at + 1,
-      slot,
-      place,
-      width,
-      length: share,
-      cut_width: width + seams,
-      cut_length: share + seams,
-    })
-
-    done += share
-  }
-
-  made
-}
-
-// The fewest lengths of up to `most` that make `total`, as equal as they can be, longer first.
-fn shares(total: Size, most: Size) -> List<Size> {
-  claim result.sum() == total
-  claim every share in result { share <= most and (share == total or 2 * share >= most) }
-  claim (result.size - 1) * most < total
-  claim every later in 0..result.size {
-    every earlier in 0..later { result[later] <= result[earlier] <= result[later] + 1 }
-  }
-
-  count = total.ceil_div(most)
-  List.filled_by(count, at => total / count + Int(at < total % count))
 }

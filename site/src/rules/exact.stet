@@ -1,9 +1,10 @@
 // What a quilter can rely on when she asks for an exact size. These claims are about the squares
 // and the borders' parts together, and go by the sizes that she's told to cut.
-import ./border { Part }
+import ./border
 import ./cutting { Piece }
 import ./fabric { Slot }
 import ./measure { Measure }
+import ./part { Part, is_cut_to_fit }
 import ./quilt { Quilt }
 import ./sizing { Sizing }
 import ./tiling { each_cell_has_one_square }
@@ -26,7 +27,7 @@ pub proof fn pieces_sew_up_exactly(
   spec middle = border.middle(tiling, sizing)
   spec unit = sizing.scale(tiling)
   claim whole == (sizing.width, sizing.length) or whole == (sizing.length, sizing.width)
-  claim every part in parts { border.is_cut_to_fit(part, sizing) }
+  claim every part in parts { is_cut_to_fit(part, sizing) }
   claim pieces.count(
     it => is_sewn_over(it, x - middle.left, y - middle.top, unit, sizing.allowance)
   ) + parts.count(it => it.place.covers(x, y)) == Int(0 <= x < whole.0 and 0 <= y < whole.1)

@@ -13,7 +13,7 @@ pub Ruler is Json
 pub fn Ruler.length(self, marks: Int) -> Text { "{@number(marks)} {@unit}" }
 
 // Such as "1½ × 30½ in".
-pub fn Ruler.rectangle(self, first: Int, second: Int) -> Text {
+pub fn Ruler.dimensions(self, first: Int, second: Int) -> Text {
   "{@number(first)} × {@length(second)}"
 }
 

@@ -3,8 +3,8 @@
 // A seam has to wait for those that run into it. Unequal squares tend to spiral, so that every seam
 // is waiting for another. The quilter's answer is a partial seam: sew one end now and the rest
 // later.
-import ./border { Edge, Part, Ring }
 import ./cutting { Piece }
+import ./part { Edge, Part, Ring }
 import ./seam { Seam, seams }
 
 pub type Step = sew(Seam) | begin(Seam, end: Int) | finish(Seam)

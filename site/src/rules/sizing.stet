@@ -142,5 +142,5 @@ pub fn Sizing.extent(self, tiling: Tiling) -> (Size, Size) {
 // Such as "66 × 64 in".
 pub fn Sizing.finished_size(self, tiling: Tiling) -> Text {
   (across, down) = @extent(tiling)
-  @ruler.rectangle(across, down)
+  @ruler.dimensions(across, down)
 }

@@ -1,7 +1,7 @@
 // Lays each fabric's pieces out on a bolt, to find how much of it to buy.
-import ./border { Part }
 import ./cutting { Piece }
 import ./fabric { Slot }
+import ./part { Part }
 import ./square { Square }
 
 // A length of one fabric, and the place on it of each piece. `left` runs across the bolt, and `top`

@@ -1,3 +1,4 @@
+import ./border
 import ./samples
 
 fn piece(slot: Slot, cut: Size) -> Piece {

@@ -1,7 +1,7 @@
 // How much of each fabric to buy, with a diagram of where its pieces are cut from.
-import ../rules/border { Part }
 import ../rules/cutting { Piece }
 import ../rules/fabric { Stash }
+import ../rules/part { Part }
 import ../rules/sizing { Sizing }
 import ../rules/yardage { Yardage, yardages }
 import ./diagram { Diagram }

@@ -43,7 +43,8 @@ fn open_bred(origin: Origin, is_metric: Bool) -> Bred {
 
   // Each square is labeled with its side in units.
   drawn = reading.patches(tab, ".stage")
-  units = rounded(F64(digits(tab.texts(css(".sides text"))[0])) * reading.quilt_span / drawn[0].width)
+  units =
+    rounded(F64(digits(tab.texts(css(".sides text"))[0])) * reading.quilt_span / drawn[0].width)
   (long, allowance) = (marks_in(longest) / units * units, marks_in(seam))
   tab.click("Pattern")
   Bred {

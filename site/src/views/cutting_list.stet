@@ -1,9 +1,10 @@
 // The tables of pieces to cut.
 import fields
 import extra/data_table { column }
-import ../rules/border { Part }
+import ../rules/border
 import ../rules/cutting { Piece }
 import ../rules/fabric { Slot, Stash }
+import ../rules/part { Part }
 import ../rules/ruler { Ruler }
 import ./prints { Swatch }
 
@@ -63,8 +64,8 @@ pub view BorderList(parts: [Part], stash: Stash, units: Ruler) {
       match field {
         "name" => <span class="piece">{line.name}</span>
         "fabric" => <span class="named"><Swatch slot={part.slot}/>{line.fabric}</span>
-        "cut" => <b>{units.rectangle(part.cut_width, part.cut_length)}</b>
-        else => "{units.rectangle(part.width, part.length)}"
+        "cut" => <b>{units.dimensions(part.cut_width, part.cut_length)}</b>
+        else => "{units.dimensions(part.width, part.length)}"
       }
     }
   </data_table.Table>

@@ -1,5 +1,6 @@
 // Works out where everything goes in the diagram of one fabric.
-import ../rules/border { Area, Part }
+import ../rules/part { Part }
+import ../rules/rectangle { Rectangle }
 import ../rules/yardage { Strip, Yardage }
 import ./frame { MarkFrame }
 import ./lettering
@@ -44,8 +45,8 @@ pub fn Diagram.bounds(self) -> Band {
   Band { left: 0.0, top, width: cloth.width + runs.margin(@thin_runs), height: bottom - top }
 }
 
-fn place_of(strip: Strip) -> Area {
-  Area { left: 0, top: strip.top, width: strip.part.cut_length, height: strip.part.cut_width }
+fn place_of(strip: Strip) -> Rectangle {
+  Rectangle { left: 0, top: strip.top, width: strip.part.cut_length, height: strip.part.cut_width }
 }
 
 // A square's letter keeps off the strips. It may stand above the cloth instead, since a line from

@@ -12,7 +12,7 @@ pub view FinishingList(tiling: Tiling, sizing: Sizing) {
 
   <dl class="finishing">
     <dt>"Batting"</dt>
-    <dd><b>{ruler.rectangle(width, height)}</b></dd>
+    <dd><b>{ruler.dimensions(width, height)}</b></dd>
     <dt>"Backing"</dt>
     <dd>
       "{panels.count.with_noun("panel", "panels")} of {ruler.length(panels.each)}, "

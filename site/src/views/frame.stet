@@ -1,10 +1,11 @@
 // Fits a quilt or a length of fabric into a drawing of a set size. Prints, stitches and labels then
 // come out the same size whatever the quilt's own numbers are.
-import ../rules/border { Area }
+import ../rules/border
 import ../rules/sizing { Sizing }
 import ../rules/square { Square }
 import ../rules/tiling { Tiling }
 import ./shapes { Band, Patch }
+import ../rules/rectangle { Rectangle }
 
 // A quilt is drawn in the middle of a square with this side, and a fabric is drawn this wide.
 pub const quilt_span = 1000.0
@@ -56,7 +57,7 @@ fn centered(across: Size, down: Size) -> (Band, F64) {
 
 pub fn MarkFrame.length(self, marks: Int) -> F64 { F64(marks) * @zoom }
 
-pub fn MarkFrame.band(self, place: Area) -> Band {
+pub fn MarkFrame.band(self, place: Rectangle) -> Band {
   Band {
     left: @outline.left + @length(place.left),
     top: @outline.top + @length(place.top),

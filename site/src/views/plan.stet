@@ -1,7 +1,7 @@
 // The drawings on the printed plan. On paper, each is at just the scale that it states.
-import ../rules/border { Part }
 import ../rules/cutting { Piece }
 import ../rules/paper
+import ../rules/part { Part }
 import ../rules/sizing { Sizing }
 import ../rules/tiling { Tiling }
 import ./frame { MarkFrame, UnitFrame, quilt_span }

@@ -1,6 +1,6 @@
 // Names the strips on a fabric that are too thin to hold a name. Each run of neighbors has one
 // bracket and one label, beside the cloth, so that nothing is drawn over another strip.
-import ../rules/border { Part }
+import ../rules/part { Part }
 import ./shapes { Band }
 
 // A strip's own label is never smaller than this, so a thinner strip can't have one.

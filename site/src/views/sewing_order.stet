@@ -1,6 +1,6 @@
 // The steps for sewing the pieces together.
-import ../rules/border { Part }
 import ../rules/cutting { Piece }
+import ../rules/part { Part }
 import ../rules/sewing
 
 pub view SewingOrder(pieces: [Piece], parts: [Part]) {
