@@ -1,7 +1,7 @@
 // The inner and outer borders that bring an exact quilt out to its size.
 import ./fabric { Slot }
 import ./part { Edge, Part, Ring, divide, has_room_to_join, is_cut_to_fit, slot_for }
-import ./rectangle { Rectangle, are_apart }
+import ./rectangle { EdgeWidths, Rectangle, are_apart }
 import ./ruler { Ruler }
 import ./sizing { Sizing }
 import ./tiling { Tiling }
@@ -74,30 +74,22 @@ pub fn parts(tiling: Tiling, sizing: Sizing) -> List<Part> {
   if not sizing.is_exact or not sizing.can_sew(tiling) { return [] }
 
   (across, down) = sizing.extent(tiling)
+  quilt = Rectangle { left: 0, top: 0, width: across, height: down }
   squares = middle(tiling, sizing)
-  Rectangle { left, top, width, height } = squares
-  (right, bottom) = (left + width, top + height)
+  room = squares.room_in(quilt)
 
   // The quilt is at least as large as one square, and no border is thinner than the smallest piece.
-  prove width >= sizing.smallest and height >= sizing.smallest
-  prove (left == 0 and across == right) or left >= sizing.smallest
-  prove (top == 0 and down == bottom) or top >= sizing.smallest
+  prove squares.width >= sizing.smallest and squares.height >= sizing.smallest
+  prove (room.left == 0 and room.right == 0) or room.left >= sizing.smallest
+  prove (room.top == 0 and room.bottom == 0) or room.top >= sizing.smallest
 
-  quilt = Rectangle { left: 0, top: 0, width: across, height: down }
-  inner_slot =
-    sizing.inner_slot else return surround(:outer, sizing.border_slot, squares, quilt, sizing)
-
-  (right_room, bottom_room) = (across - right, down - bottom)
-  (before, above) = (inner_width(left, right_room, sizing), inner_width(top, bottom_room, sizing))
-  framed = Rectangle {
-    left: left - before,
-    top: top - above,
-    width: before + width + inner_width(right_room, left, sizing),
-    height: above + height + inner_width(bottom_room, top, sizing),
+  framed = squares.grown_by(inner_widths(room, sizing))
+  inner = match sizing.inner_slot {
+    some(slot) => surround(:inner, slot, squares, framed, sizing)
+    none => []
   }
 
-  surround(:inner, inner_slot, squares, framed, sizing)
-    + surround(:outer, sizing.border_slot, framed, quilt, sizing)
+  inner + surround(:outer, sizing.border_slot, framed, quilt, sizing)
 }
 
 spec fn opposite(edge: Edge) -> Edge {
@@ -141,6 +133,18 @@ pub table usual_inner_width(units: Ruler) -> Size {
   :centimeters => 25
 }
 
+// How much of the room at each edge goes to the inner border.
+fn inner_widths(room: EdgeWidths, sizing: Sizing) -> EdgeWidths {
+  if sizing.inner_slot is none { return EdgeWidths { left: 0, right: 0, top: 0, bottom: 0 } }
+
+  EdgeWidths {
+    left: inner_width(room.left, room.right, sizing),
+    right: inner_width(room.right, room.left, sizing),
+    top: inner_width(room.top, room.bottom, sizing),
+    bottom: inner_width(room.bottom, room.top, sizing),
+  }
+}
+
 // How much of a border that's `room` wide goes to the inner one. Neither strip may finish under the
 // smallest piece, so it widens to that, and takes all of a border that has no room for both. So
 // that the two sides match, it also takes all if the border that's `facing` this one has none.
@@ -180,10 +184,11 @@ fn surround(
     }
   }
 
-  left = Rectangle { ..inside, left: outside.left, width: inside.left - outside.left }
-  right = Rectangle { ..inside, left: inside.right(), width: outside.right() - inside.right() }
-  top = Rectangle { ..outside, height: inside.top - outside.top }
-  bottom = Rectangle { ..outside, top: inside.bottom(), height: outside.bottom() - inside.bottom() }
+  room = inside.room_in(outside)
+  left = Rectangle { ..inside, left: outside.left, width: room.left }
+  right = Rectangle { ..inside, left: inside.right(), width: room.right }
+  top = Rectangle { ..outside, height: room.top }
+  bottom = Rectangle { ..outside, top: inside.bottom(), height: room.bottom }
 
   divide(ring, :left, slot, left, sizing)
     + divide(ring, :right, slot, right, sizing)
