@@ -9,20 +9,20 @@ import ./tiling { Tiling }
 // Where the squares lie. Opposite borders share the rest, and an odd mark goes right or below.
 pub fn middle(tiling: Tiling, sizing: Sizing) -> Rectangle {
   spec whole = sizing.extent(tiling)
-  claim result.width == tiling.width * sizing.scale(tiling)
-  claim result.height == tiling.height * sizing.scale(tiling)
+  claim result.width == tiling.width * sizing.unit(tiling)
+  claim result.height == tiling.height * sizing.unit(tiling)
   claim result.left <= whole.0 - result.left - result.width <= result.left + 1
   claim result.top <= whole.1 - result.top - result.height <= result.top + 1
 
   (across, down) = sizing.extent(tiling)
-  scale = sizing.scale(tiling)
-  (width, height) = (tiling.width * scale, tiling.height * scale)
+  unit = sizing.unit(tiling)
+  (width, height) = (tiling.width * unit, tiling.height * unit)
   Rectangle { left: (across - width) / 2, top: (down - height) / 2, width, height }
 }
 
 // How much of the quilt is border, in square marks.
 pub fn area(tiling: Tiling, sizing: Sizing) -> Int {
-  spec unit = sizing.scale(tiling)
+  spec unit = sizing.unit(tiling)
   spec of_squares = (tiling.width * unit) * (tiling.height * unit)
   claim result == if sizing.is_exact { sizing.width * sizing.length - of_squares } else { 0 }
 
@@ -128,7 +128,7 @@ spec fn room_at(edge: Edge, inside: Rectangle, whole: (Size, Size)) -> Int {
 }
 
 // An inch, or 2.5 cm.
-pub table usual_inner_width(units: Ruler) -> Size {
+pub table usual_inner_width(ruler: Ruler) -> Size {
   :inches      => 8
   :centimeters => 25
 }

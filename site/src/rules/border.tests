@@ -53,7 +53,7 @@ test "a side with no border gets no inner border" {
 
 test "an outer border is longer than the inner one, so it can need a join that the inner doesn't" {
   sizing = Sizing { ..with_linen(56, 58), fabric_width: 54 * 8 }
-  expect sizing.scale(samples.nine_squares().tiling) == 13
+  expect sizing.unit(samples.nine_squares().tiling) == 13
   expect cut(sizing).starts_with("IL1 1½×52½, IR1 1½×52½, IT1 ")
   expect cut(sizing).contains(", L1 1⅝×27½, L2 1⅝×27½, R1 1¾×27½, R2 1¾×27½, ")
 }
@@ -134,7 +134,7 @@ test "any layout at any exact size has the unit and the parts of a slow model" (
   }
 
   unit = slow_unit(tiling, sizing, across, down)
-  expect sizing.scale(tiling) == unit
+  expect sizing.unit(tiling) == unit
 
   var wanted = List<(Ring, Edge, Int, Int)>()
   if tiling.squares.all(it => it.side * unit >= sizing.smallest) {

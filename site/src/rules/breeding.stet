@@ -31,7 +31,7 @@ pub fn breed(parent: Layout, sizing: Sizing, wishes: Wishes, seed: Int) -> Litte
   claim result.offspring.size <= 6
   claim every child in result.offspring {
     every square in child.tiling.squares {
-      square.side * sizing.scale(child.tiling) >= sizing.smallest
+      square.side * sizing.unit(child.tiling) >= sizing.smallest
     }
   }
 
@@ -212,7 +212,7 @@ fn flaws(child: Tiling, sizing: Sizing) -> Size {
   is_undersized = if sizing.is_exact {
     border.area(child, sizing) * 4 > sizing.width * sizing.length
   } else {
-    long * sizing.scale(child) * 4 < sizing.longest * 3
+    long * sizing.unit(child) * 4 < sizing.longest * 3
   }
 
   2 * Int(is_narrow) + 2 * Int(has_tacked_on_square) + Int(is_undersized)

@@ -60,7 +60,7 @@ test "the seed decides the litter" {
 
 // The square marks that the layout's squares cover.
 fn covered(tiling: Tiling, sizing: Sizing) -> Int {
-  tiling.squares.sum(it => (it.side * sizing.scale(tiling)).pow(2))
+  tiling.squares.sum(it => (it.side * sizing.unit(tiling)).pow(2))
 }
 
 test "an exact quilt's offspring are the six that meet the wishes with the least border" {

@@ -14,7 +14,7 @@ pub fn pieces(quilt: Quilt, sizing: Sizing) -> List<Piece>? {
     listed.size == quilt.slots.size and every at, piece in listed {
       piece.square == quilt.layout.tiling.squares[at]
         and piece.slot == quilt.slots[at]
-        and piece.finished == piece.square.side * sizing.scale(quilt.layout.tiling)
+        and piece.finished == piece.square.side * sizing.unit(quilt.layout.tiling)
         and piece.cut == sizing.allowance + piece.finished + sizing.allowance
     }
   }
@@ -30,10 +30,10 @@ pub fn pieces(quilt: Quilt, sizing: Sizing) -> List<Piece>? {
   tiling = quilt.layout.tiling
   if not sizing.can_sew(tiling) { return none }
 
-  scale = sizing.scale(tiling)
+  unit = sizing.unit(tiling)
   List.filled_by(tiling.squares.size, at => {
     square = tiling.squares[at]
-    finished = square.side * scale
+    finished = square.side * unit
     cut = finished + 2 * sizing.allowance
     Piece { letter: letter(tiling.squares, at), square, slot: quilt.slots[at], finished, cut }
   })

@@ -25,7 +25,7 @@ pub proof fn pieces_sew_up_exactly(
   spec tiling = quilt.layout.tiling
   spec whole = sizing.extent(tiling)
   spec middle = border.middle(tiling, sizing)
-  spec unit = sizing.scale(tiling)
+  spec unit = sizing.unit(tiling)
   claim whole == (sizing.width, sizing.length) or whole == (sizing.length, sizing.width)
   claim every part in parts { is_cut_to_fit(part, sizing) }
   claim pieces.count(
@@ -49,7 +49,7 @@ proof fn squares_fill_the_middle(
   require cutting.pieces(quilt, sizing) == some(pieces)
 
   spec tiling = quilt.layout.tiling
-  spec unit = sizing.scale(tiling)
+  spec unit = sizing.unit(tiling)
   claim pieces.count(it => is_sewn_over(it, x, y, unit, sizing.allowance))
     == Int(0 <= x < tiling.width * unit and 0 <= y < tiling.height * unit)
 
@@ -58,22 +58,23 @@ proof fn squares_fill_the_middle(
   prove every it in pieces {
     is_sewn_over(it, x, y, unit, sizing.allowance) == it.square.covers(column, row)
   } by {
-    scales(x, unit, it.square.left, it.square.side)
+    marks_match_units(x, unit, it.square.left, it.square.side)
 
-    // A square scales going down just as it does across.
-    scales(y, unit, it.square.top, it.square.side)
+    // That holds of a square going down, just as it does across.
+    marks_match_units(y, unit, it.square.top, it.square.side)
   }
 
-  // The whole rectangle scales as each square does, across.
-  scales(x, unit, 0, tiling.width)
+  // It holds across the whole rectangle too.
+  marks_match_units(x, unit, 0, tiling.width)
 
-  // It does the same going down.
-  scales(y, unit, 0, tiling.height)
+  // And it holds going down that.
+  marks_match_units(y, unit, 0, tiling.height)
   each_cell_has_one_square(tiling, column, row)
   counts_once(pieces, x, y, unit, sizing.allowance)
 }
 
-proof fn scales(mark: Int, unit: Int, from: Int, size: Int) {
+// A span of units covers a mark just when it covers the unit that the mark is in.
+proof fn marks_match_units(mark: Int, unit: Int, from: Int, size: Int) {
   require unit >= 1
   claim (from * unit <= mark < from * unit + size * unit)
     == (from <= mark.floor_div(unit) < from + size)
@@ -122,8 +123,7 @@ pub proof fn an_inner_border_leaves_the_squares_alone(
 ) {
   spec tiling = quilt.layout.tiling
   spec other = Sizing { ..sizing, inner_slot }
-  claim other.scale(tiling) == sizing.scale(tiling)
-    and other.extent(tiling) == sizing.extent(tiling)
+  claim other.unit(tiling) == sizing.unit(tiling) and other.extent(tiling) == sizing.extent(tiling)
   claim cutting.pieces(quilt, other) == cutting.pieces(quilt, sizing)
   claim border.middle(tiling, other) == border.middle(tiling, sizing)
 }

@@ -23,8 +23,8 @@ expect Measure.longest.choices(:inches).last() == 108 * 8
 expect Ruler.all.all(it => Measure.width.choices(it) == Measure.longest.choices(it))
 expect Ruler.all.all(it => Measure.length.choices(it) == Measure.longest.choices(it))
 
-fn microns(marks: Int, units: Ruler) -> Int {
-  if units == :inches { marks * 25_400 / 8 } else { marks * 1000 }
+fn microns(marks: Int, ruler: Ruler) -> Int {
+  if ruler == :inches { marks * 25_400 / 8 } else { marks * 1000 }
 }
 
 test "every choice on one ruler goes to the nearest choice on the other" {

@@ -2,15 +2,15 @@
 // millimeters. So no piece is ever rounded, and the cut pieces fit as exactly as the drawn ones.
 import json { Json }
 
-pub table Ruler | label: Str    | unit: Str | marks_per_unit: Int | microns_per_mark: Int {
-  inches        | "Inches"      | "in"      | 8                   | 3175
-  centimeters   | "Centimeters" | "cm"      | 10                  | 1000
+pub table Ruler | label: Str    | symbol: Str | microns_per_mark: Int {
+  inches        | "Inches"      | "in"        | 3175
+  centimeters   | "Centimeters" | "cm"        | 1000
 }
 
 pub Ruler is Json
 
-// A length with its unit, such as "2½ in".
-pub fn Ruler.length(self, marks: Int) -> Text { "{@number(marks)} {@unit}" }
+// A length with its symbol, such as "2½ in".
+pub fn Ruler.length(self, marks: Int) -> Text { "{@number(marks)} {@symbol}" }
 
 // Such as "1½ × 30½ in".
 pub fn Ruler.dimensions(self, first: Int, second: Int) -> Text {

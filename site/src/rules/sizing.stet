@@ -63,14 +63,14 @@ pub const lap_quilt = Sizing {
 }
 
 // How many marks one unit of the tiling gets. That's the most that are allowed, or 0 if none are.
-pub fn Sizing.scale(self, tiling: Tiling) -> Size {
+pub fn Sizing.unit(self, tiling: Tiling) -> Size {
   claim result == 0 or allows(self, tiling, result)
   claim every unit: Size { unit <= result or not allows(self, tiling, unit) }
 
-  if @is_exact { @exact_scale(tiling) } else { @longest / max(tiling.width, tiling.height) }
+  if @is_exact { @exact_unit(tiling) } else { @longest / max(tiling.width, tiling.height) }
 }
 
-fn Sizing.exact_scale(self, tiling: Tiling) -> Size {
+fn Sizing.exact_unit(self, tiling: Tiling) -> Size {
   require @is_exact
   claim result == 0 or allows(self, tiling, result)
   claim every unit: Size { unit <= result or not allows(self, tiling, unit) }
@@ -115,10 +115,10 @@ fn Sizing.exact_extent(self, tiling: Tiling) -> (Size, Size) {
 }
 
 pub fn Sizing.can_sew(self, tiling: Tiling) -> Bool {
-  claim result == every square in tiling.squares { square.side * @scale(tiling) >= @smallest }
+  claim result == every square in tiling.squares { square.side * @unit(tiling) >= @smallest }
 
-  scale = @scale(tiling)
-  not tiling.squares.any(square => square.side * scale < @smallest)
+  unit = @unit(tiling)
+  not tiling.squares.any(square => square.side * unit < @smallest)
 }
 
 // The least `longest` at which the tiling could be sewn.
@@ -135,8 +135,8 @@ pub fn Sizing.extent(self, tiling: Tiling) -> (Size, Size) {
   claim if tiling.width > tiling.height { result.0 >= result.1 } else { result.0 <= result.1 }
 
   if @is_exact { return @exact_extent(tiling) }
-  scale = @scale(tiling)
-  (tiling.width * scale, tiling.height * scale)
+  unit = @unit(tiling)
+  (tiling.width * unit, tiling.height * unit)
 }
 
 // Such as "66 × 64 in".

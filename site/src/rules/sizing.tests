@@ -19,7 +19,7 @@ test "a layout can be sewn from the length that it needs, and not before" (drawn
 }
 
 fn first_unit(sizing: Sizing) -> Text {
-  sizing.ruler.length(sizing.scale(samples.nine_squares().tiling))
+  sizing.ruler.length(sizing.unit(samples.nine_squares().tiling))
 }
 
 test "an exact quilt's unit leaves no room, or enough for two borders" {
@@ -39,7 +39,7 @@ test "an exact quilt can't be sewn if its unit makes a square too small, or it h
   coarse = Sizing { ..exactly(90, 100), smallest: 20 }
   expect not coarse.can_sew(samples.nine_squares().tiling)
   expect first_unit(Sizing { ..coarse, fabric_width: 54 * 8 }) == "2⅝ in"
-  expect exactly(108, 108).scale(samples.metric_only().tiling) == 0
+  expect exactly(108, 108).unit(samples.metric_only().tiling) == 0
   expect not exactly(108, 108).can_sew(samples.metric_only().tiling)
 }
 

@@ -2,13 +2,13 @@
 
 // A length such as "2½ in" or "1.1 m", in marks.
 pub fn marks_in(length: Str) -> Int {
-  (number, some(unit)) = length.cut(' ') else panic("a length has a unit")
-  match unit {
+  (number, some(symbol)) = length.cut(' ') else panic("a length has a symbol")
+  match symbol {
     "in" => eighths_in(number)
     "yd" => eighths_in(number) * 36
     "cm" => tenths_in(number)
     "m" => tenths_in(number) * 100
-    else => panic("that isn't a unit")
+    else => panic("that isn't a length's symbol")
   }
 }
 

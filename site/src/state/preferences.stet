@@ -31,4 +31,4 @@ pub fn set_inner_border(slot: Slot?) { @saved_sizing.change(it => it.inner_slot 
 
 pub fn use_sizes(chosen: Sizing) { @saved_sizing.set(chosen) }
 
-pub fn use_ruler(units: Ruler) { @saved_sizing.set(measure.converted(@sizes, units)) }
+pub fn use_ruler(ruler: Ruler) { @saved_sizing.set(measure.converted(@sizes, ruler)) }

@@ -11,7 +11,7 @@ import ./prints { Swatch }
 pub data Line { letter: Text, fabric: Text, slot: Slot, cut: Int, finished: Int }
 pub Line is fields.Fields
 
-pub view CuttingList(pieces: [Piece], stash: Stash, units: Ruler) {
+pub view CuttingList(pieces: [Piece], stash: Stash, ruler: Ruler) {
   live lines = pieces.map(it => Line {
     letter: it.letter,
     fabric: fabric.title(stash, it.slot),
@@ -31,8 +31,8 @@ pub view CuttingList(pieces: [Piece], stash: Stash, units: Ruler) {
       match field {
         "letter" => <span class="piece">{line.letter}</span>
         "fabric" => <span class="named"><Swatch slot={line.slot}/>{line.fabric}</span>
-        "cut" => <b>{units.length(line.cut)}</b>
-        else => "{units.length(line.finished)}"
+        "cut" => <b>{ruler.length(line.cut)}</b>
+        else => "{ruler.length(line.finished)}"
       }
     }
   </data_table.Table>
@@ -42,7 +42,7 @@ pub view CuttingList(pieces: [Piece], stash: Stash, units: Ruler) {
 pub data BorderLine { at: Int, name: Text, fabric: Text, cut: Int, finished: Int }
 pub BorderLine is fields.Fields
 
-pub view BorderList(parts: [Part], stash: Stash, units: Ruler) {
+pub view BorderList(parts: [Part], stash: Stash, ruler: Ruler) {
   live lines = List.filled_by(parts.size, at => BorderLine {
     at,
     name: "{parts[at].name()}, {parts[at].border_name()}",
@@ -56,7 +56,7 @@ pub view BorderList(parts: [Part], stash: Stash, units: Ruler) {
     column("finished", "Finished"),
   ]
   live table = data_table.table(@lines, line => line.name, @columns)
-  live usual = border.usual_inner_width(units)
+  live usual = border.usual_inner_width(ruler)
 
   <data_table.Table table={@table} label="Borders to cut" class="border-list in-pane">
     view cell(line, field) {
@@ -64,15 +64,15 @@ pub view BorderList(parts: [Part], stash: Stash, units: Ruler) {
       match field {
         "name" => <span class="piece">{line.name}</span>
         "fabric" => <span class="named"><Swatch slot={part.slot}/>{line.fabric}</span>
-        "cut" => <b>{units.dimensions(part.cut_width, part.cut_length)}</b>
-        else => "{units.dimensions(part.width, part.length)}"
+        "cut" => <b>{ruler.dimensions(part.cut_width, part.cut_length)}</b>
+        else => "{ruler.dimensions(part.width, part.length)}"
       }
     }
   </data_table.Table>
   <p class="muted">"A strip's second measure runs across the fabric, and along its border."</p>
   if parts.any(it => it.ring == :inner and it.width != @usual) {
     <p class="other-width">
-      "The inner border isn't {units.length(@usual)} wide on every side. It's never under your smallest piece. It takes all of a border that has no room for two strips, and all of the opposite one."
+      "The inner border isn't {ruler.length(@usual)} wide on every side. It's never under your smallest piece. It takes all of a border that has no room for two strips, and all of the opposite one."
     </p>
   }
 }

@@ -20,7 +20,7 @@ test "the cutting list has every piece, with its fabric and a quarter inch all a
   expect tab.attribute(css(".cutting-list tbody tr:nth-child(3) rect"), "fill") == "url(#fabric-2)"
 }
 
-test "the list follows the size, the allowance and the units" {
+test "the list follows the size, the allowance and the ruler" {
   tab = open_pattern()
   tab.type("Units", "Centimeters")
   tab.type("Longest side, at most", "100 cm")
@@ -38,12 +38,12 @@ test "a bred quilt's size and cutting list are those of its picture" {
   (cut, finished) = (cells(tab, 3), cells(tab, 4))
   expect cut.map(it => marks_in(it)) == ordered.map(it => it.cut)
   expect finished.map(it => marks_in(it)) == ordered.map(it => it.side)
-  unit = if is_metric { " cm" } else { " in" }
-  expect (cut + finished).all(it => it.ends_with(unit))
+  symbol = if is_metric { " cm" } else { " in" }
+  expect (cut + finished).all(it => it.ends_with(symbol))
 
   size = tab.texts(css(".pattern .size"))[0]
   (width, some(height)) = size.cut_text(" × ") else panic("a size has two lengths")
-  expect wanted.map(it => it.left + it.side).max() == marks_in(width + unit)
+  expect wanted.map(it => it.left + it.side).max() == marks_in(width + symbol)
   expect wanted.map(it => it.top + it.side).max() == marks_in(height)
 }
 
@@ -69,7 +69,7 @@ test "a quilt of 90 by 100 inches has larger squares and fewer joins from wider 
 }
 
 test "in centimeters, the parts are listed to the millimeter" {
-  tab = open_exact("150 cm", "200 cm", units: "Centimeters")
+  tab = open_exact("150 cm", "200 cm", ruler: "Centimeters")
   expect tab.has_text(css(".unit"), "each unit is 4.5 cm.")
   expect tally(tab, 3) == "2 of 26.9 × 73.2 cm, 2 of 27 × 73.2 cm, 4 of 4.2 × 101.2 cm"
   expect tally(tab, 4) == "2 of 25.7 × 72 cm, 2 of 25.8 × 72 cm, 4 of 3 × 100 cm"
@@ -101,7 +101,7 @@ test "the cutting list names the inner border's parts first, each with its own f
 }
 
 test "an inner border in centimeters is 2.5 cm wide" {
-  tab = open_exact("200 cm", "230 cm", units: "Centimeters")
+  tab = open_exact("200 cm", "230 cm", ruler: "Centimeters")
   tab.type("Inner border", "Linen #4")
   expect tab.has_text(css(".unit"), "each unit is 5.6 cm.")
   expect tally(tab, 3).starts_with("4 of 3.7 × 90.8 cm, 4 of 3.7 × 96.1 cm, 4 of 21.3 × 93.3 cm, ")

@@ -29,6 +29,6 @@ test "an exact quilt is finished at its whole size, borders and all" {
 }
 
 test "in centimeters, the backing and the binding are bought by the meter" {
-  tab = open_exact("150 cm", "200 cm", units: "Centimeters")
+  tab = open_exact("150 cm", "200 cm", ruler: "Centimeters")
   expect finishing_of(tab) == "220 × 170 cm; 2 panels of 220 cm, 4.4 m; 8 strips, 0.6 m"
 }

@@ -22,7 +22,7 @@ fn fine_quilt(seed: Int) -> Quilt {
     grown = samples.wandered(samples.twin_specks(), seed * 1000 + attempt, 3)
     tiling = grown.tiling
     if king_size.can_sew(tiling)
-        and tiling.squares.count(it => it.side * king_size.scale(tiling) < 12) >= 2 {
+        and tiling.squares.count(it => it.side * king_size.unit(tiling) < 12) >= 2 {
       return Quilt.of(grown, List.filled(tiling.squares.size, 0)) else panic("each has a fabric")
     }
   }

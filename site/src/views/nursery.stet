@@ -100,7 +100,7 @@ view WishControls() {
 // Without this, the numbers on the squares are easily taken for inches.
 view UnitNote() {
   (tiling, sizes) = (bench.layout.tiling, preferences.sizes)
-  (side, unit) = (tiling.largest_side(), sizes.scale(tiling))
+  (side, unit) = (tiling.largest_side(), sizes.unit(tiling))
 
   <p class="unit muted">
     "The numbers on your quilt are units."

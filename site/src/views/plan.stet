@@ -62,7 +62,7 @@ pub view ScalePlan(tiling: Tiling, pieces: [Piece], parts: [Part], sizing: Sizin
       }
     </svg>
     <figcaption>
-      "Scale 1:{@on_paper.reduction} when printed at 100%. Heavy lines are seams, and fine lines are cut edges."
+      "Scale 1:{@on_paper.scale} when printed at 100%. Heavy lines are seams, and fine lines are cut edges."
     </figcaption>
   </figure>
 }

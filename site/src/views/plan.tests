@@ -72,12 +72,12 @@ test "a tall quilt and its corner print at the scales that they state, on both r
   expect not tab.overflows_horizontally(css("html"))
 
   // The quilt is 224 cm or 84 inches tall, and the plan has 17 cm.
-  reduction = if is_metric { 14 } else { 13 }
+  scale = if is_metric { 14 } else { 13 }
   expect long == if is_metric { 2240 } else { 84 * 8 }
-  expect tab.has_text(css(".scale-plan"), "Scale 1:{reduction} ")
+  expect tab.has_text(css(".scale-plan"), "Scale 1:{scale} ")
 
   pixels_a_mm = 96.0 / 25.4
-  mark = pixels_a_mm * (if is_metric { 1.0 } else { 25.4 / 8.0 }) / F64(reduction)
+  mark = pixels_a_mm * (if is_metric { 1.0 } else { 25.4 / 8.0 }) / F64(scale)
   boxes = tab.bounding_boxes(css(".scale-plan .seam"))
   plan = tab.bounding_box(css(".scale-plan svg"))
   expect boxes.all(it => plan.y <= it.y and it.y + it.height <= plan.y + plan.height)

@@ -33,9 +33,9 @@ pub view Sheet(is_on_screen: Bool) {
       <CornerDetail sizing={preferences.sizes}/>
       <section>
         <h3>"Cutting list"</h3>
-        <CuttingList pieces={pieces} stash={stash.fabrics} units={preferences.sizes.ruler}/>
+        <CuttingList pieces={pieces} stash={stash.fabrics} ruler={preferences.sizes.ruler}/>
         if not @parts.is_empty() {
-          <BorderList parts={@parts} stash={stash.fabrics} units={preferences.sizes.ruler}/>
+          <BorderList parts={@parts} stash={stash.fabrics} ruler={preferences.sizes.ruler}/>
         }
       </section>
       <section>
@@ -70,7 +70,7 @@ pub view PrintPanel() {
   if @pieces is not none {
     (tiling, sizes) = (bench.layout.tiling, preferences.sizes)
     <p class="unit muted">
-      "This layout is {tiling.width} by {tiling.height} units, and each unit is {sizes.ruler.length(sizes.scale(tiling))}. That's the largest that fits with every cut on a mark of your ruler, so no piece is rounded."
+      "This layout is {tiling.width} by {tiling.height} units, and each unit is {sizes.ruler.length(sizes.unit(tiling))}. That's the largest that fits with every cut on a mark of your ruler, so no piece is rounded."
       if sizes.is_exact {
         " Each square also has to fit your fabric's width, and no border can be under your smallest piece."
       }

@@ -56,7 +56,7 @@ view FabricOptions() {
 }
 
 view LengthControl(length: Measure, ...label) {
-  live units = preferences.sizes.ruler
+  live ruler = preferences.sizes.ruler
 
   <label ...>
     {length.label}
@@ -64,8 +64,8 @@ view LengthControl(length: Measure, ...label) {
       value={length.in_sizing(preferences.sizes)}
       on.change={preferences.set_length(length, value)}
     >
-      for marks in length.choices(@units) {
-        <option value={marks}>{@units.length(marks)}</option>
+      for marks in length.choices(@ruler) {
+        <option value={marks}>{@ruler.length(marks)}</option>
       }
     </select>
   </label>

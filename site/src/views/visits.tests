@@ -16,9 +16,9 @@ pub fn open_pattern() -> BrowserTab {
 }
 
 // The same, once an exact size has been chosen with the controls.
-pub fn open_exact(width: Str, length: Str, units: Str = "Inches") -> BrowserTab {
+pub fn open_exact(width: Str, length: Str, ruler: Str = "Inches") -> BrowserTab {
   tab = open_pattern()
-  tab.type("Units", units)
+  tab.type("Units", ruler)
   tab.click("Exact size")
   choose_size(tab, width, length)
   tab
