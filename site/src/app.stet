@@ -72,7 +72,7 @@ view Workroom() {
   if @room != :pattern {
     <Stage>
       if @room == :circuit { <Wiring/> }
-      <SideLabels quilt={bench.current} stash={stash.fabrics} sizing={preferences.sizes}/>
+      <SideLabels quilt={bench.current} stash={stash.fabrics} sizing={preferences.sizing}/>
       if @room == :fabrics { <PaintTargets/> }
     </Stage>
   }

@@ -126,11 +126,11 @@ test "any layout at any exact size has the unit and the parts of a slow model" (
 ) {
   tiling = samples.wandered(samples.nine_squares(), seed, 6).tiling
   sizing = Sizing { ..samples.any_exact_size(seed), inner_slot }
-  measures = [sizing.width, sizing.length].sorted()
+  lesser_first = [sizing.width, sizing.length].sorted()
   (across, down) = if tiling.width > tiling.height {
-    (measures[1], measures[0])
+    (lesser_first[1], lesser_first[0])
   } else {
-    (measures[0], measures[1])
+    (lesser_first[0], lesser_first[1])
   }
 
   unit = slow_unit(tiling, sizing, across, down)

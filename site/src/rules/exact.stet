@@ -106,7 +106,7 @@ spec fn is_sewn_over(piece: Piece, x: Int, y: Int, unit: Int, allowance: Int) ->
 
 pub proof fn no_piece_is_too_small_or_too_wide(quilt: Quilt, sizing: Sizing, pieces: List<Piece>) {
   require sizing.is_exact and cutting.pieces(quilt, sizing) == some(pieces)
-  require every length: Measure { length.choices(sizing.ruler).has(length.in_sizing(sizing)) }
+  require every measure: Measure { measure.choices(sizing.ruler).has(measure.in_sizing(sizing)) }
 
   spec least_cut = sizing.smallest + 2 * sizing.allowance
   claim every piece in pieces { least_cut <= piece.cut <= sizing.fabric_width }

@@ -1,4 +1,4 @@
-// The lengths that a quilter chooses, and the choices that each ruler offers for them.
+// The six measures that a quilter chooses, and the choices that each ruler offers for them.
 import ./ruler { Ruler }
 import ./sizing { Marks, Sizing }
 
@@ -68,7 +68,7 @@ pub fn Measure.set(self, edit sizing: Sizing, marks: Marks) {
   }
 }
 
-// Moves each length to the nearest choice on this ruler.
+// Moves each measure to the nearest choice on this ruler.
 pub fn converted(sizing: Sizing, ruler: Ruler) -> Sizing {
   claim result.ruler == ruler
   claim result.is_exact == sizing.is_exact and result.border_slot == sizing.border_slot

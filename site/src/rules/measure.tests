@@ -29,14 +29,14 @@ fn microns(marks: Int, ruler: Ruler) -> Int {
 
 test "every choice on one ruler goes to the nearest choice on the other" {
   (from, to) = each((Ruler.inches, Ruler.centimeters), (Ruler.centimeters, Ruler.inches))
-  for length in Measure.all {
-    for marks in length.choices(from) {
+  for measure in Measure.all {
+    for marks in measure.choices(from) {
       var chosen = converted(lap_quilt, from)
-      length.set(edit chosen, marks)
-      moved = length.in_sizing(converted(chosen, to))
+      measure.set(edit chosen, marks)
+      moved = measure.in_sizing(converted(chosen, to))
       error = (microns(moved, to) - microns(marks, from)).abs()
-      expect length.choices(to).has(moved)
-      expect length.choices(to).all(it => (microns(it, to) - microns(marks, from)).abs() >= error)
+      expect measure.choices(to).has(moved)
+      expect measure.choices(to).all(it => (microns(it, to) - microns(marks, from)).abs() >= error)
       expect converted(chosen, from) == chosen
     }
   }

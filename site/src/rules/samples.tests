@@ -112,9 +112,9 @@ pub fn any_exact_size(seed: Int) -> Sizing {
     border_slot: rng.below(6),
   }
 
-  for length in Measure.all {
-    choices = length.choices(drawn.ruler)
-    length.set(edit drawn, choices[rng.below(choices.size)])
+  for measure in Measure.all {
+    choices = measure.choices(drawn.ruler)
+    measure.set(edit drawn, choices[rng.below(choices.size)])
   }
 
   drawn

@@ -4,9 +4,11 @@ import ./fabric { Slot }
 import ./ruler { Ruler }
 import ./tiling { Tiling }
 
-// The longest length that the page offers is 275 cm.
+// The greatest measure that the page offers is 275 cm.
 pub type Marks = Int where 1 <= it <= 2750
 
+// All that the size controls set.
+//
 // An exact quilt finishes at `width` by `length`, and borders make up what its squares don't.
 // Otherwise `longest` limits its sides. `smallest` is the least finished piece that the quilter is
 // willing to sew, and `fabric_width` is measured between the selvages. `inner_slot` is the inner

@@ -26,7 +26,7 @@ pub live can_go_forward = @history.can_redo()
 pub live layout = @current.layout
 live seed = @saved.value.seed
 
-live litter = breeding.breed(@layout, preferences.sizes, preferences.wishes, @seed)
+live litter = breeding.breed(@layout, preferences.sizing, preferences.wishes, @seed)
 pub live offspring = @litter.offspring.map(child => @current.dress(child))
 pub live discarded = @litter.discarded
 

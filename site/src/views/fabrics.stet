@@ -32,7 +32,7 @@ pub view FabricPanel() {
 
 // Drawn over the quilt, to catch presses on its squares.
 pub view PaintTargets() {
-  live squares_frame = UnitFrame.of_squares(bench.layout.tiling, preferences.sizes)
+  live squares_frame = UnitFrame.of_squares(bench.layout.tiling, preferences.sizing)
 
   <g class="targets">
     for at, square in bench.layout.tiling.squares key at {

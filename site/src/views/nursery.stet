@@ -7,7 +7,7 @@ import ../state/preferences
 import ./picture { Caption, Picture }
 import ./segmented { Segmented }
 import ./shelf { Heart }
-import ./sizes { SizeControls }
+import ./size_controls { SizeControls }
 
 pub view Nursery() {
   <header>
@@ -22,7 +22,7 @@ pub view Nursery() {
   if bench.offspring.is_empty() {
     <p class="empty">
       "None of the offspring could be sewn. Try a larger quilt"
-      if preferences.sizes.is_exact { " or wider fabric" }
+      if preferences.sizing.is_exact { " or wider fabric" }
       ", or allow smaller pieces."
     </p>
   } else {
@@ -51,12 +51,12 @@ view Child(quilt: Quilt, number: Int) {
         key={picture.description(quilt.layout.tiling)}
         style.animation-delay="{number * 45}ms"
       >
-        <Picture quilt={quilt} sizing={preferences.sizes} aria-hidden="true"/>
+        <Picture quilt={quilt} sizing={preferences.sizing} aria-hidden="true"/>
       </div>
     </button>
     <Heart quilt={quilt} name="offspring {number}"/>
     <p id="offspring-{number}">
-      <Caption tiling={quilt.layout.tiling} sizing={preferences.sizes}/>
+      <Caption tiling={quilt.layout.tiling} sizing={preferences.sizing}/>
     </p>
   </li>
 }
@@ -99,19 +99,19 @@ view WishControls() {
 
 // Without this, the numbers on the squares are easily taken for inches.
 view UnitNote() {
-  (tiling, sizes) = (bench.layout.tiling, preferences.sizes)
-  (side, unit) = (tiling.largest_side(), sizes.unit(tiling))
+  (tiling, sizing) = (bench.layout.tiling, preferences.sizing)
+  (side, unit) = (tiling.largest_side(), sizing.unit(tiling))
 
   <p class="unit muted">
     "The numbers on your quilt are units."
-    if sizes.can_sew(tiling) {
-      " One unit is {sizes.ruler.length(unit)}, so the {side} finishes at {sizes.ruler.length(side * unit)}."
+    if sizing.can_sew(tiling) {
+      " One unit is {sizing.ruler.length(unit)}, so the {side} finishes at {sizing.ruler.length(side * unit)}."
     }
   </p>
 }
 
 fn discards(count: Int) -> Text {
-  least = preferences.sizes.ruler.length(preferences.sizes.smallest)
+  least = preferences.sizing.ruler.length(preferences.sizing.smallest)
   if count == 0 { return "No layout had to be discarded." }
   "Discarded {count.with_noun("layout", "layouts")} with a piece under {least}, or too fine for the ruler."
 }

@@ -59,8 +59,8 @@ test "no run's label is on the cloth, or outside its diagram" with test_tabs {
   set_time_limit(120s)
 
   // On the wide fabric, the label is taller than its run, and reaches below the cloth.
-  sizes = each(exactly(72, 90), Sizing { ..exactly(90, 100), fabric_width: 108 * 8 })
-  tab = first_pattern(Sizing { ..sizes, inner_slot: 1 })
+  sizing = each(exactly(72, 90), Sizing { ..exactly(90, 100), fabric_width: 108 * 8 })
+  tab = first_pattern(Sizing { ..sizing, inner_slot: 1 })
   item = ".bolts li:nth-child(2)"
   (diagram, cloth) = (tab.bounding_box(css("{item} svg")), tab.bounding_box(css("{item} .spare")))
   labels = tab.bounding_boxes(css("{item} .run text"))

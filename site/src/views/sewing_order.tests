@@ -79,7 +79,7 @@ fn neighbors(ones: [Wanted], others: [Wanted]) -> List<Text> {
 }
 
 // The first quilt's squares take ten steps.
-fn last_steps(sizes: Sizing) -> List<Text> { first_pattern(sizes).texts(css(".steps li"))[10..] }
+fn last_steps(sizing: Sizing) -> List<Text> { first_pattern(sizing).texts(css(".steps li"))[10..] }
 
 test "the steps end by joining the borders' parts, and adding left, right, top and bottom" {
   expect last_steps(exactly(70, 90)) == [

@@ -11,36 +11,36 @@ import ./finishing_list { FinishingList }
 import ./picture { Caption, Picture }
 import ./plan { CornerDetail, ScalePlan }
 import ./sewing_order { SewingOrder }
-import ./sizes { SizeControls }
+import ./size_controls { SizeControls }
 
-live pieces = cutting.pieces(bench.current, preferences.sizes)
-live parts = border.parts(bench.layout.tiling, preferences.sizes)
+live pieces = cutting.pieces(bench.current, preferences.sizing)
+live parts = border.parts(bench.layout.tiling, preferences.sizing)
 
 // This is drawn even while it's off the screen, so the browser's own Print always gets the pattern.
 pub view Sheet(is_on_screen: Bool) {
   <article class="pattern light" class.paper-only={not is_on_screen}>
     <header>
       <h2>"Quilt of Unequal Squares"</h2>
-      <Caption tiling={bench.layout.tiling} sizing={preferences.sizes}/>
+      <Caption tiling={bench.layout.tiling} sizing={preferences.sizing}/>
     </header>
     if @pieces is some(pieces) {
       <ScalePlan
         tiling={bench.layout.tiling}
         pieces={pieces}
         parts={@parts}
-        sizing={preferences.sizes}
+        sizing={preferences.sizing}
       />
-      <CornerDetail sizing={preferences.sizes}/>
+      <CornerDetail sizing={preferences.sizing}/>
       <section>
         <h3>"Cutting list"</h3>
-        <CuttingList pieces={pieces} stash={stash.fabrics} ruler={preferences.sizes.ruler}/>
+        <CuttingList pieces={pieces} stash={stash.fabrics} ruler={preferences.sizing.ruler}/>
         if not @parts.is_empty() {
-          <BorderList parts={@parts} stash={stash.fabrics} ruler={preferences.sizes.ruler}/>
+          <BorderList parts={@parts} stash={stash.fabrics} ruler={preferences.sizing.ruler}/>
         }
       </section>
       <section>
         <h3>"Fabric to buy"</h3>
-        <Bolts pieces={pieces} parts={@parts} stash={stash.fabrics} sizing={preferences.sizes}/>
+        <Bolts pieces={pieces} parts={@parts} stash={stash.fabrics} sizing={preferences.sizing}/>
       </section>
       <section>
         <h3>"Sewing order"</h3>
@@ -48,7 +48,7 @@ pub view Sheet(is_on_screen: Bool) {
       </section>
       <section>
         <h3>"Finishing"</h3>
-        <FinishingList tiling={bench.layout.tiling} sizing={preferences.sizes}/>
+        <FinishingList tiling={bench.layout.tiling} sizing={preferences.sizing}/>
       </section>
     } else {
       <p class="empty">"There's no plan, since this quilt can't be sewn at this size."</p>
@@ -68,15 +68,15 @@ pub view PrintPanel() {
   </header>
   <SizeControls/>
   if @pieces is not none {
-    (tiling, sizes) = (bench.layout.tiling, preferences.sizes)
+    (tiling, sizing) = (bench.layout.tiling, preferences.sizing)
     <p class="unit muted">
-      "This layout is {tiling.width} by {tiling.height} units, and each unit is {sizes.ruler.length(sizes.unit(tiling))}. That's the largest that fits with every cut on a mark of your ruler, so no piece is rounded."
-      if sizes.is_exact {
+      "This layout is {tiling.width} by {tiling.height} units, and each unit is {sizing.ruler.length(sizing.unit(tiling))}. That's the largest that fits with every cut on a mark of your ruler, so no piece is rounded."
+      if sizing.is_exact {
         " Each square also has to fit your fabric's width, and no border can be under your smallest piece."
       }
     </p>
   }
   <div class="preview">
-    <Picture quilt={bench.current} sizing={preferences.sizes} aria-hidden="true"/>
+    <Picture quilt={bench.current} sizing={preferences.sizing} aria-hidden="true"/>
   </div>
 }

@@ -35,10 +35,10 @@ pub view Shelf() {
       for at, quilt in favorites.quilts key at {
         <li>
           <button class="plain open" aria-label="Open favorite {at + 1}" on.click={open(quilt)}>
-            <Picture quilt={quilt} sizing={preferences.sizes} aria-hidden="true"/>
+            <Picture quilt={quilt} sizing={preferences.sizing} aria-hidden="true"/>
           </button>
           <Heart quilt={quilt} name="favorite {at + 1}"/>
-          <Caption tiling={quilt.layout.tiling} sizing={preferences.sizes}/>
+          <Caption tiling={quilt.layout.tiling} sizing={preferences.sizing}/>
         </li>
       }
     </ul>

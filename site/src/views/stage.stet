@@ -10,7 +10,7 @@ pub view Stage(children: view()) {
   <section class="stage" aria-label="Your quilt">
     <Picture
       quilt={bench.current}
-      sizing={preferences.sizes}
+      sizing={preferences.sizing}
       role="group"
       aria-label={picture.description(bench.layout.tiling)}
     >
@@ -37,7 +37,7 @@ pub view Stage(children: view()) {
           <Icon name={icons.redo_2}/>
         </button>
       </div>
-      <p aria-live="polite"><Caption tiling={bench.layout.tiling} sizing={preferences.sizes}/></p>
+      <p aria-live="polite"><Caption tiling={bench.layout.tiling} sizing={preferences.sizing}/></p>
       <Heart quilt={bench.current} name="this quilt" is_on_corner={false}/>
     </footer>
   </section>

@@ -29,16 +29,16 @@ pub fn choose_size(tab: BrowserTab, width: Str, length: Str) {
   tab.type("Length", length)
 }
 
-// The Pattern tab, with this quilt and these sizes saved.
-pub fn pattern_of(shown: Quilt, sizes: Sizing) -> BrowserTab {
+// The Pattern tab, with this quilt and this sizing saved.
+pub fn pattern_of(shown: Quilt, sizing: Sizing) -> BrowserTab {
   tab = open_tab("/")
-  tab.store(:local, "sizing", json.encode(sizes))
+  tab.store(:local, "sizing", json.encode(sizing))
   take_up(tab, shown)
   tab.click("Pattern")
   tab
 }
 
-pub fn first_pattern(sizes: Sizing) -> BrowserTab { pattern_of(first_quilt, sizes) }
+pub fn first_pattern(sizing: Sizing) -> BrowserTab { pattern_of(first_quilt, sizing) }
 
 pub fn take_up(tab: BrowserTab, shown: Quilt) {
   tab.store(:local, "bench", `{"seed":1,"design":` + json.encode(Design(shown)) + `}`)

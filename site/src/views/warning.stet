@@ -6,21 +6,21 @@ import ../state/preferences
 
 // Offspring can always be sewn, but the sizes may have changed since this one was picked.
 pub view TooFineWarning() {
-  live sizes = preferences.sizes
+  live sizing = preferences.sizing
 
-  if not @sizes.can_sew(bench.layout.tiling) {
+  if not @sizing.can_sew(bench.layout.tiling) {
     <div class="too-fine" role="alert">
       <p>
-        "At this size, a piece of your quilt would be under {@sizes.ruler.length(@sizes.smallest)}, or too fine for the ruler."
+        "At this size, a piece of your quilt would be under {@sizing.ruler.length(@sizing.smallest)}, or too fine for the ruler."
       </p>
-      match remedy(@sizes, bench.layout.tiling) {
-        :longer(length) => {
-          <button on.click={preferences.set_length(:longest, length)}>
-            "Allow {@sizes.ruler.length(length)}"
+      match remedy(@sizing, bench.layout.tiling) {
+        :longer(longest) => {
+          <button on.click={preferences.set_measure(:longest, longest)}>
+            "Allow {@sizing.ruler.length(longest)}"
           </button>
         }
         :resized(other) => {
-          <button on.click={preferences.use_sizes(other)}>{offer(@sizes, other)}</button>
+          <button on.click={preferences.use_sizing(other)}>{offer(@sizing, other)}</button>
         }
         :smaller_pieces => {
           <p>"No size here is large enough. Allow smaller pieces, or pick another layout."</p>

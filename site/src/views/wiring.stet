@@ -10,7 +10,7 @@ live found = junctions(bench.layout)
 // Drawn over the quilt: a bar along each junction, and a wire down each square.
 pub view Wiring() {
   live tiling = bench.layout.tiling
-  live squares_frame = UnitFrame.of_squares(@tiling, preferences.sizes)
+  live squares_frame = UnitFrame.of_squares(@tiling, preferences.sizing)
 
   <g class="wiring" aria-hidden="true">
     <BandRect class="dusk" band={@squares_frame.outline}/>

@@ -46,7 +46,7 @@ test "the page says how many layouts the litter discarded" {
     == ["Discarded {count} layouts with a piece under {inches} in, or too fine for the ruler."]
 }
 
-// The lengths in marks, and then the ruler.
+// The measures in marks, and then the ruler.
 fn chosen_sizes(tab: BrowserTab) -> List<Text> {
   labels = [
     "Longest side, at most",
@@ -105,9 +105,9 @@ test "five widths of fabric are offered, and the choice is converted, shared and
   expect tab.value("Fabric width") == "864"
 }
 
-fn open_older_save(sizes: Str) -> BrowserTab {
+fn open_older_save(saved: Str) -> BrowserTab {
   tab = open_tab("/")
-  tab.store(:local, "sizing", sizes)
+  tab.store(:local, "sizing", saved)
   tab.reload()
   tab
 }

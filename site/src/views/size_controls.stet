@@ -6,43 +6,43 @@ import ../state/preferences
 import ../state/stash
 
 pub view SizeControls() {
-  live sizes = preferences.sizes
+  live sizing = preferences.sizing
 
   <div class="sizes" role="group" aria-label="Size">
     <label class="exact">
       <input
         type="checkbox"
         role="switch"
-        checked={@sizes.is_exact}
+        checked={@sizing.is_exact}
         on.change={preferences.set_exact(checked)}
       />
       "Exact size"
     </label>
-    if @sizes.is_exact {
-      <LengthControl length={:width} class="starts-row"/>
-      <LengthControl length={:length}/>
+    if @sizing.is_exact {
+      <MeasureControl measure={:width} class="starts-row"/>
+      <MeasureControl measure={:length}/>
       <label>
         "Border fabric"
-        <select value={@sizes.border_slot} on.change={preferences.set_border_fabric(value)}>
+        <select value={@sizing.border_slot} on.change={preferences.set_border_fabric(value)}>
           <FabricOptions/>
         </select>
       </label>
       <label>
         "Inner border"
-        <select value={@sizes.inner_slot} on.change={preferences.set_inner_border(value)}>
+        <select value={@sizing.inner_slot} on.change={preferences.set_inner_border(value)}>
           <option value="">"None"</option>
           <FabricOptions/>
         </select>
       </label>
     } else {
-      <LengthControl length={:longest}/>
+      <MeasureControl measure={:longest}/>
     }
-    <LengthControl length={:smallest} class="starts-row"/>
-    <LengthControl length={:allowance}/>
-    <LengthControl length={:fabric_width}/>
+    <MeasureControl measure={:smallest} class="starts-row"/>
+    <MeasureControl measure={:allowance}/>
+    <MeasureControl measure={:fabric_width}/>
     <label>
       "Units"
-      <select value={@sizes.ruler} on.change={preferences.use_ruler(value)}>
+      <select value={@sizing.ruler} on.change={preferences.use_ruler(value)}>
         for choice in Ruler.all { <option value={choice.name}>{choice.label}</option> }
       </select>
     </label>
@@ -55,16 +55,16 @@ view FabricOptions() {
   }
 }
 
-view LengthControl(length: Measure, ...label) {
-  live ruler = preferences.sizes.ruler
+view MeasureControl(measure: Measure, ...label) {
+  live ruler = preferences.sizing.ruler
 
   <label ...>
-    {length.label}
+    {measure.label}
     <select
-      value={length.in_sizing(preferences.sizes)}
-      on.change={preferences.set_length(length, value)}
+      value={measure.in_sizing(preferences.sizing)}
+      on.change={preferences.set_measure(measure, value)}
     >
-      for marks in length.choices(@ruler) {
+      for marks in measure.choices(@ruler) {
         <option value={marks}>{@ruler.length(marks)}</option>
       }
     </select>
