@@ -133,6 +133,11 @@ pub table usual_inner_width(ruler: Ruler) -> Size {
   :centimeters => 25
 }
 
+// Whether any side of the inner border had to be wider or narrower than that.
+pub fn has_unusual_inner_width(all: [Part], ruler: Ruler) -> Bool {
+  all.any(part => part.ring == :inner and part.width != usual_inner_width(ruler))
+}
+
 // How much of the room at each edge goes to the inner border.
 fn inner_widths(room: EdgeWidths, sizing: Sizing) -> EdgeWidths {
   if sizing.inner_slot is none { return EdgeWidths { left: 0, right: 0, top: 0, bottom: 0 } }

@@ -85,6 +85,17 @@ test "an inner border is no wider than the border that it's part of" {
   expect widths(Sizing { ..with_linen(70, 72), smallest: 4 }) == "IL1 ⅞, IR1 1, IT1 1, IB1 1"
 }
 
+test "an inner border's width is unusual if any side of it is wider or narrower than an inch" {
+  (sizing, is_unusual) = each(
+    (exactly(70, 74), false),
+    (with_linen(70, 90), false),
+    (with_linen(70, 74), true),
+    (Sizing { ..with_linen(70, 72), smallest: 4 }, true),
+  )
+  listed = parts(samples.nine_squares().tiling, sizing)
+  expect has_unusual_inner_width(listed, sizing.ruler) == is_unusual
+}
+
 // Tries every unit on a quilt that's `across` by `down`, and keeps the largest at which the squares
 // fit the fabric, and the room each way is none or enough for two borders.
 fn slow_unit(tiling: Tiling, sizing: Sizing, across: Int, down: Int) -> Int {
