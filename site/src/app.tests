@@ -1,6 +1,7 @@
 import random
 import test_tabs { BrowserTab, css, open_tab }
 import ./views/reading
+import ./views/visits
 
 with test_tabs
 
@@ -8,6 +9,28 @@ test "the page opens on Moroń's rectangle" {
   tab = open_tab("/")
   expect tab.texts(css(".sides text")) == ["18", "15", "7", "8", "14", "4", "10", "1", "9"]
   expect tab.texts(css(".stage .caption > *")) == ["9 squares", "66 × 64 in", "All different"]
+}
+
+test "README.md's example gives the sizes that it states" {
+  set_time_limit(120s)
+  tab = open_tab("/")
+  expect tab.texts(css(".stage .caption > *"))[..2] == ["9 squares", "66 × 64 in"]
+  tab.click("Exact size")
+  visits.choose_size(tab, "60 in", "80 in")
+  tab.click("Choose offspring 2")
+  tab.click("Fabrics")
+  expect tab.value("Name of fabric 2") == "Midnight"
+  tab.type("Name of fabric 2", "Denim")
+  tab.click("Pattern")
+
+  expect tab.texts(css(".pattern .caption > *")) == ["11 squares", "60 × 80 in"]
+  expect tab.has_text(css(".unit"), "116 by 151 units, and each unit is ½ in.")
+  expect tab.has_text(css(".scale-plan"), "Scale 1:13 ")
+  expect tab.texts(css(".cutting-list tbody td"))[..4] == ["A", "Ochre #3", "33 in", "32½ in"]
+  expect tab.texts(css(".border-list tbody td"))[..3] == ["L1, left", "Denim #2", "1½ × 38¼ in"]
+  expect tab.texts(css(".bolts p")).has("Denim #2 1⅞ yd")
+  expect tab.texts(css(".finishing dd"))[0] == "68 × 88 in"
+  expect tab.has_text(css(".corner"), "allowance of ¼ in on") and tab.is_enabled("Print")
 }
 
 test "every step fits a phone" {
