@@ -58,16 +58,17 @@ proof fn squares_fill_the_middle(
   prove every it in pieces {
     is_sewn_over(it, x, y, unit, sizing.allowance) == it.square.covers(column, row)
   } by {
+    // A square covers the same columns in marks as it does in units.
     marks_match_units(x, unit, it.square.left, it.square.side)
 
-    // That holds of a square going down, just as it does across.
+    // It covers the same rows too.
     marks_match_units(y, unit, it.square.top, it.square.side)
   }
 
-  // It holds across the whole rectangle too.
+  // The whole rectangle has the same columns either way.
   marks_match_units(x, unit, 0, tiling.width)
 
-  // And it holds going down that.
+  // It has the same rows too.
   marks_match_units(y, unit, 0, tiling.height)
   each_cell_has_one_square(tiling, column, row)
   counts_once(pieces, x, y, unit, sizing.allowance)
